@@ -1,0 +1,89 @@
+import ./pen { Column, Row }
+
+fn at(column: Column, row: Row) -> Square { Square { column, row } }
+
+const first_switchback = Rope.right_of(entrance)
+
+// The pen as it opens, with visitors on these squares in the order they arrived.
+fn line_with(squares: [Square]) -> Line {
+  visitors = List.filled_by(squares.size, ticket => Visitor { ticket, square: squares[ticket] })
+  Line { pen: Pen.at_opening(), visitors }
+}
+
+fn Line.holder(self, ticket: Ticket) -> Visitor {
+  @visitors.first_where(visitor => visitor.ticket == ticket) else panic("no ticket {ticket}")
+}
+
+test "a visitor walks all six switchbacks happily, and can then board" {
+  var line = Line.new()
+  for switchback in 0..6 { line.toggle(:right_of(at(2 * switchback, 0))) }
+  expect line.admit(0)
+  for _ in 0..71 {
+    expect line.take_from_gate() is none
+    line.advance()
+  }
+
+  expect line.take_from_gate() is some(rider) and rider.fume() == 0
+  expect line.visitors.is_empty()
+}
+
+test "a packed line moves as one" {
+  var line = line_with([at(2, 0), at(1, 0), at(0, 0)])
+  expect not line.admit(3)
+  line.advance()
+  expect line.visitors.map(visitor => visitor.square) == [at(3, 0), at(2, 0), at(1, 0)]
+  expect line.admit(3)
+}
+
+test "standing still sours the mood" {
+  var line = line_with([gate, at(10, 0)])
+  var moods = List<Text>()
+  for _ in 0..40 {
+    line.advance()
+    moods.push(line.holder(1).mood().name)
+  }
+
+  expect [6, 7, 18, 19, 38, 39].map(minute => moods[minute]).join(" ")
+    == "happy restless restless cross cross fuming"
+}
+
+test "where two ways merge, the earlier arrival goes first" {
+  squares = each([at(1, 1), at(0, 0)], [at(0, 0), at(1, 1)])
+  var line = line_with(squares)
+  line.advance()
+  expect line.holder(0).square == at(1, 0) and line.holder(1).is_standing
+}
+
+test "a visitor whose step is blocked takes another that's as short" {
+  var line = line_with([gate, at(11, 1), at(10, 1)])
+  line.toggle(:right_of(at(10, 1)))
+  line.advance()
+  expect line.holder(2).square == at(10, 0)
+}
+
+test "a shortcut lets a later arrival overtake, which is resented once" {
+  var line = line_with([at(0, 4), entrance])
+  line.toggle(first_switchback)
+  line.advance()
+  expect line.holder(0).fume() == 0
+  line.toggle(first_switchback)
+  for _ in 0..3 { line.advance() }
+  expect line.holder(0).overtaken_by == [1] and line.holder(0).mood() == :restless
+  expect line.holder(1).fume() == 0
+}
+
+test "a rope that would seal a visitor in is refused, and is allowed once they've gone" {
+  var line = line_with([at(3, 2)])
+  line.toggle(:below(at(2, 0)))
+  before = copy line
+  expect line.toggle(:below(at(3, 0))) fails :visitors([Square { column: 3, row: 2 }])
+  expect line == before
+  for _ in 0..2 { line.advance() }
+  expect line.toggle(:below(at(3, 0))) succeeds
+}
+
+test "the entrance can't be cut off from the ride, even when the pen is empty" {
+  var line = Line.new()
+  expect line.toggle(:right_of(at(1, 0))) fails :entrance
+  expect line == Line.new()
+}
