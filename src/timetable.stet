@@ -1,0 +1,55 @@
+// When visitors come. The entrance lets one through each minute, so a bus of 30 takes half an hour.
+import random
+
+// Time is counted in park minutes since opening. A visitor walks one square in each.
+pub const closing_time = 600
+
+pub data Bus { arrives: Int, passengers: Int }
+
+pub data Timetable {
+  // In order of arrival.
+  buses: List<Bus> = [],
+  // The minutes at which someone strolls up alone.
+  strollers: List<Int> = [],
+}
+
+const first_bus_arrives = 30
+
+// The buses share this many minutes by size, which gives the coaster just time to clear each one.
+const busy_minutes = 550
+
+// Makes up a day that begins with a small bus and ends with the largest.
+pub fn Timetable.for_seed(seed: Int) -> Timetable {
+  var rng = random.new(seed), middle: List<Int> = [18, 24, 30, 36]
+  rng.shuffle(edit middle)
+  sizes = [[12], middle, [42]].flat_map(part => part).map(size => size + rng.between(-2, 2))
+
+  var timetable = Timetable {}
+  for at, passengers in sizes {
+    due = first_bus_arrives + busy_minutes * sizes[..at].sum() / sizes.sum()
+    timetable.buses.push(Bus { arrives: due + rng.between(-8, 8), passengers })
+  }
+
+  // Strollers stop coming once the last bus is in.
+  var minute = 0
+  while minute < timetable.buses[sizes.size - 1].arrives {
+    if timetable.bus_unloading(minute) is none { timetable.strollers.push(minute) }
+    minute += rng.between(8, 24)
+  }
+
+  timetable
+}
+
+pub fn Bus.leaves(self) -> Int { @arrives + @passengers }
+
+pub fn Timetable.bus_unloading(self, minute: Int) -> Bus? {
+  @buses.first_where(bus => bus.arrives <= minute < bus.leaves())
+}
+
+pub fn Timetable.next_bus(self, minute: Int) -> Bus? {
+  @buses.first_where(bus => bus.arrives > minute)
+}
+
+pub fn Timetable.has_arrival(self, minute: Int) -> Bool {
+  @bus_unloading(minute) is not none or @strollers.has(minute)
+}
