@@ -1,0 +1,57 @@
+// One day at the ride, a minute at a time: who boards, who walks and who spills.
+import ./boarding { Boarding }
+import ./line { Line }
+import ./pen { Rope }
+import ./timetable { Timetable, closing_time }
+import ./visitor { Mood }
+
+// A switchback adds ten steps, so one that's hooked behind a trainload of six holds the rest back
+// by exactly one train. Keep that in mind when changing these or the size of the pen.
+pub const seats = 6
+pub const minutes_between_trains = 16
+
+// The moods of the riders on a train, from the front.
+pub type Train = List<Mood>
+
+pub type Day {
+  pub readonly timetable: Timetable,
+  pub readonly minute: Size = 0,
+  pub readonly line: Line,
+  pub readonly arrivals: Size = 0,
+  pub readonly spills: Size = 0,
+  pub readonly boarding: Boarding,
+  // The train in the station. The next one rolls in as it leaves.
+  pub readonly loading: Train = [],
+  pub readonly departed: List<Train> = [],
+}
+
+pub fn Day.new(take schedule: Timetable) -> Day {
+  Day { timetable: schedule, line: Line.new(), boarding: Boarding.new() }
+}
+
+pub fn Day.is_closed(self) -> Bool { @minute >= closing_time }
+
+pub fn Day.toggle(edit self, rope: Rope) { @line.toggle(rope) }
+
+pub fn Day.pass_minute(edit self) {
+  if @is_closed() { return }
+  @board()
+  @line.advance()
+  if @timetable.has_arrival(@minute) { @arrive() }
+  @minute += 1
+  if @minute % minutes_between_trains == 0 or @is_closed() {
+    @departed.push(replace(edit @loading, []))
+  }
+}
+
+fn Day.board(edit self) {
+  if @loading.size == seats { return }
+  rider = @line.take_from_gate() else return
+  @boarding.record(rider.ticket)
+  @loading.push(rider.mood())
+}
+
+fn Day.arrive(edit self) {
+  if not @line.admit(@arrivals) { @spills += 1 }
+  @arrivals += 1
+}

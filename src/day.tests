@@ -1,0 +1,68 @@
+import ./timetable { Bus }
+
+fn day_with_bus(arrives: Int, passengers: Int) -> Day {
+  Day.new(Timetable { buses: [Bus { arrives, passengers }] })
+}
+
+fn Day.run_until(edit self, minute: Int) {
+  while @minute < minute { @pass_minute() }
+}
+
+fn Day.toggle_switchback(edit self, number: Int) {
+  @toggle(:right_of(pen.Square { column: 2 * number, row: 0 }))
+}
+
+test "trains leave on time, with six riders at most" {
+  var day = day_with_bus(4, 14)
+  day.run_until(80)
+  expect day.departed.map(train => train.size) == [0, 6, 6, 2, 0]
+  expect day.spills == 0 and day.boarding.grievances == 0
+}
+
+test "a crowd overflows the straight way, and fits the switchbacks" {
+  var straight = day_with_bus(4, 40), winding = day_with_bus(4, 40)
+  for number in 0..6 { winding.toggle_switchback(number) }
+  straight.run_until(closing_time)
+  winding.run_until(closing_time)
+  expect (straight.boarding.order.size, straight.spills) == (24, 16)
+  expect (winding.boarding.order.size, winding.spills) == (40, 0)
+}
+
+test "a switchback hooked behind the sixth visitor keeps the next six walking" {
+  var day = day_with_bus(4, 12)
+  day.run_until(11)
+  day.toggle_switchback(0)
+  while not day.line.visitors.is_empty() {
+    day.pass_minute()
+    expect day.line.visitors.all(visitor => visitor.minutes_stood == 0)
+  }
+
+  expect day.boarding.order.size == 12
+}
+
+test "unhooking a switchback that's in use lets those behind cut in" {
+  var day = day_with_bus(0, 12)
+  day.toggle_switchback(3)
+  day.run_until(15)
+  day.toggle_switchback(3)
+  day.run_until(closing_time)
+  expect day.boarding.order.size == 12 and day.boarding.grievances > 0
+}
+
+test "visitors who turn back through the entrance block it, so newcomers spill" {
+  var day = day_with_bus(0, 12)
+  day.toggle_switchback(0)
+  day.run_until(9)
+  day.toggle_switchback(0)
+  day.run_until(closing_time)
+  expect (day.boarding.order.size, day.spills) == (9, 3)
+}
+
+test "at closing time the last train leaves, and nothing more happens" {
+  var day = day_with_bus(closing_time - 15, 10)
+  day.run_until(closing_time)
+  expect day.departed.sum(train => train.size) == 3 and day.line.visitors.size == 7
+  closed = copy day
+  day.pass_minute()
+  expect day == closed
+}
