@@ -1,5 +1,5 @@
 // One day at the ride, a minute at a time: who boards, who walks and who spills.
-import ./boarding { Boarding }
+import ./boarding { Boarding, Ticket }
 import ./line { Line }
 import ./pen { Rope }
 import ./timetable { Timetable, closing_time }
@@ -42,6 +42,20 @@ pub fn Day.pass_minute(edit self) {
   if @minute % minutes_between_trains == 0 or @is_closed() {
     @departed.push(replace(edit @loading, []))
   }
+}
+
+// Returns how many more minutes each visitor will stand if the ropes stay as they are and nobody
+// else comes. Those who won't stand at all are left out.
+pub fn Day.waits_ahead(self) -> Map<Ticket, Int> {
+  var future = Day { ..self, timetable: Timetable {} }, waits = Map<Ticket, Int>()
+  while not future.line.visitors.is_empty() and not future.is_closed() {
+    future.pass_minute()
+    for each in future.line.visitors {
+      if each.is_standing { waits.increment(each.ticket) }
+    }
+  }
+
+  waits
 }
 
 fn Day.board(edit self) {

@@ -66,3 +66,12 @@ test "at closing time the last train leaves, and nothing more happens" {
   day.pass_minute()
   expect day == closed
 }
+
+test "the forecast says who will stand and for how long, and a switchback clears it" {
+  var day = day_with_bus(4, 8)
+  day.run_until(12)
+  expect day.waits_ahead() == Map.of_pairs([(Ticket(6), 10), (7, 10)])
+  day.run_until(13)
+  day.toggle_switchback(1)
+  expect day.waits_ahead().is_empty()
+}
