@@ -1,0 +1,28 @@
+// What a day adds up to.
+import ./day { Day, seats }
+import ./visitor { Mood }
+
+pub const points_per_spill = -2
+pub const points_per_grievance = -1
+pub const max_stars = 5
+
+pub fn riders_in(today: Day, mood: Mood) -> Int {
+  today.loading.count(each => each == mood)
+    + today.departed.sum(train => train.count(each => each == mood))
+}
+
+pub fn empty_seats(today: Day) -> Int { today.departed.sum(train => seats - train.size) }
+
+pub fn points(today: Day) -> Int {
+  Mood.all.sum(mood => mood.points * riders_in(today, mood))
+    + points_per_spill * today.spills
+    + points_per_grievance * today.boarding.grievances
+}
+
+// The points if everyone who came had ridden happily and in order.
+pub fn perfect_points(today: Day) -> Int { Mood.happy.points * today.arrivals }
+
+pub fn stars(today: Day) -> Int {
+  percents_needed = [35, 55, 70, 82, 92]
+  percents_needed.count(percent => 100 * points(today) >= percent * perfect_points(today))
+}

@@ -1,0 +1,60 @@
+import ./pen { Rope, Square }
+import ./timetable { Bus, Timetable }
+
+fn switchback(number: Int) -> Rope { :right_of(Square { column: 2 * number, row: 0 }) }
+
+// Plays a whole day with this many switchbacks, and never touches a rope again.
+fn left_alone(take schedule: Timetable, switchbacks: Int) -> Day {
+  var today = Day.new(schedule)
+  for number in 0..switchbacks { today.toggle(switchback(number)) }
+  while not today.is_closed() { today.pass_minute() }
+  today
+}
+
+// Plays as the instructions advise. It hooks a switchback in front of someone who is going to
+// stand, and unhooks each one when it's empty.
+fn played_well(take schedule: Timetable) -> Day {
+  var today = Day.new(schedule)
+  while not today.is_closed() {
+    for number in 0..6 {
+      if wants_switchback(today, number) != today.line.pen.ropes.has(switchback(number)) {
+        today.toggle(switchback(number))
+      }
+    }
+
+    today.pass_minute()
+  }
+
+  today
+}
+
+fn wants_switchback(today: Day, number: Int) -> Bool {
+  nearby = today.line.visitors.filter(each => each.square.column / 2 == number)
+  if nearby.any(each => each.square.row > 0) { return true }
+  next = nearby.first_where(each => each.square.column % 2 == 0) else return false
+  today.waits_ahead().get(next.ticket) is some(wait) and wait >= 5
+}
+
+test "riders score by their mood, and spills cost points" {
+  today = left_alone(Timetable { buses: [Bus { arrives: 4, passengers: 40 }] }, 0)
+  expect Mood.all.map(mood => riders_in(today, mood)) == [6, 6, 12, 0] and today.spills == 16
+  expect points(today) == 18 + 12 + 12 - 32 and perfect_points(today) == 120
+  expect empty_seats(today) == 38 * 6 - 24 and stars(today) == 0
+}
+
+test "a grievance costs a point" {
+  var today = Day.new(Timetable { strollers: [0, 5] })
+  today.toggle(switchback(0))
+  for _ in 0..6 { today.pass_minute() }
+  today.toggle(switchback(0))
+  while not today.is_closed() { today.pass_minute() }
+  expect today.boarding.grievances == 1 and points(today) == 3 + 2 - 1
+}
+
+test "no fixed layout earns more than two stars" {
+  expect stars(left_alone(Timetable.for_seed(each(1..5)), each(0..=6))) <= 2
+}
+
+test "minding the ropes earns five stars" {
+  expect stars(played_well(Timetable.for_seed(each(1..9)))) == max_stars
+}
