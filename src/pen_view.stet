@@ -1,0 +1,119 @@
+// Draws the pen: its ropes, the way through it, the visitors and the attendant.
+import extra/tui { Frame, Style }
+import ./app { App }
+import ./pen { Direction, Pen, Square, columns, entrance, gate, rows }
+import ./post { Post }
+import ./visitor { Mood, Visitor }
+
+// A square and one of its ropes take this many cells.
+const square_width = 4
+const square_height = 2
+
+pub const width = columns * square_width + 1
+pub const height = rows * square_height + 1
+
+const faint = Style { dim: true }
+const rope_style = Style { color: :red }
+
+pub table face(mood: Mood) -> Str {
+  :happy    => ":)"
+  :restless => ":|"
+  :cross    => ":("
+  :fuming   => ":O"
+}
+
+pub table mood_style(mood: Mood) -> Style {
+  :happy    => Style { color: :green, bold: true }
+  :restless => Style { color: :yellow, bold: true }
+  :cross    => Style { color: :magenta, bold: true }
+  :fuming   => Style { color: :red, bold: true }
+}
+
+pub const attendant_style = Style { color: :cyan, bold: true, reverse: true }
+
+pub fn draw(game: App) -> Frame {
+  var frame = Frame.new((width, height))
+  layout = game.today.line.pen
+  draw_fence(edit frame)
+  draw_ropes(edit frame, layout)
+  draw_way(edit frame, layout)
+  for each in game.today.line.visitors { draw_visitor(edit frame, game, each) }
+  put_at_post(edit frame, game.attendant, "@", attendant_style)
+  frame
+}
+
+fn draw_fence(edit frame: Frame) {
+  rail = "─".repeat(width - 2)
+  frame.put(0, 0, "╭{rail}╮", Style {})
+  for row in 1..height - 1 { frame.put(0, row, "│{" ".repeat(width - 2)}│", Style {}) }
+  frame.put(0, height - 1, "╰{rail}╯", Style {})
+  frame.put(0, entrance.row * square_height + 1, "»", Style { bold: true })
+  frame.put(gate.column * square_width, 0, "╮ ↑ ╷", Style {})
+}
+
+fn draw_ropes(edit frame: Frame, layout: Pen) {
+  // The places where one rope puts a switchback to use.
+  for column in 1..columns by 2 { frame.put(column * square_width, 1, "┊", faint) }
+
+  for rope in layout.ropes {
+    match rope {
+      :right_of(square) => {
+        (x, y) = corner(square)
+        frame.put(x + square_width, y + 1, "┃", rope_style)
+      }
+      :below(square) => {
+        (x, y) = corner(square)
+        frame.put(x + 1, y + square_height, "━━━", rope_style)
+      }
+    }
+  }
+
+  for column in 1..columns {
+    for row in 1..rows {
+      put_at_post(edit frame, Post { column, row }, "•", Style { color: :yellow })
+    }
+  }
+}
+
+// Marks the way that a newcomer would take through an empty pen.
+fn draw_way(edit frame: Frame, layout: Pen) {
+  var square = entrance
+  while layout.steps_from(square).first() is some(next) {
+    put_in_square(edit frame, square, " {arrow(square, next)}", faint)
+    square = next
+  }
+}
+
+fn arrow(from: Square, to: Square) -> Str {
+  if to.row == from.row {
+    if to.column > from.column { "→" } else { "←" }
+  } else {
+    if to.row > from.row { "↓" } else { "↑" }
+  }
+}
+
+fn draw_visitor(edit frame: Frame, game: App, who: Visitor) {
+  will_stand = game.will_stand.has(who.ticket)
+  mark = if who.is_standing { "!" } else if will_stand { "*" } else { " " }
+  was_spared = game.notice is some(:refused(:visitors(squares))) and squares.has(who.square)
+  style = if was_spared {
+    Style { color: :red, bold: true, reverse: true }
+  } else {
+    Style { ..mood_style(who.mood()), reverse: will_stand }
+  }
+
+  put_in_square(edit frame, who.square, "{face(who.mood())}{mark}", style)
+}
+
+fn corner(square: Square) -> (Int, Int) {
+  (square.column * square_width, square.row * square_height)
+}
+
+fn put_in_square(edit frame: Frame, square: Square, text: Str, style: Style) {
+  (x, y) = corner(square)
+  frame.put(x + 1, y + 1, text, style)
+}
+
+fn put_at_post(edit frame: Frame, at: Post, text: Str, style: Style) {
+  frame.put(at.column * square_width, at.row * square_height, text, style)
+}
