@@ -48,7 +48,7 @@ fn draw_fence(edit frame: Frame) {
   for row in 1..height - 1 { frame.put(0, row, "│{" ".repeat(width - 2)}│", Style {}) }
   frame.put(0, height - 1, "╰{rail}╯", Style {})
   frame.put(0, entrance.row * square_height + 1, "»", Style { bold: true })
-  frame.put(gate.column * square_width, 0, "╮ ↑ ╷", Style {})
+  frame.put(gate.column * square_width, 0, "╯ ↑ │", Style {})
 }
 
 fn draw_ropes(edit frame: Frame, layout: Pen) {

@@ -4,6 +4,7 @@ import extra/tui { Frame, Key, Style }
 import ./app { App, Notice }
 import ./pen { Direction }
 import ./pen_view
+import ./scenery
 
 const frame_time = 90ms
 
@@ -41,6 +42,9 @@ fn is_typed(letter: Char) -> Bool {
 
 fn draw(edit frame: Frame, game: App) {
   frame.put(1, 0, "MIND THE ROPES", Style { bold: true })
+  frame.put_frame(0, 1, scenery.coaster(game))
+  frame.put_frame(1, 6, scenery.bus_stop(game.today))
+  frame.put_frame(1, 11, scenery.midway(game.today))
   frame.put_frame(14, 6, pen_view.draw(game))
   if game.notice is some(notice) {
     frame.put(1, 21, describe(notice), Style { color: :red, bold: true })

@@ -1,0 +1,26 @@
+import ./timetable { Bus, Timetable }
+
+// The game at this minute of a day with one bus of 40, which arrives at minute 20.
+fn game_at(minute: Int) -> App {
+  today = Day.new(Timetable { buses: [Bus { arrives: 20, passengers: 40 }] })
+  var game = App { seed: 1, today }
+  while game.today.minute < minute { game.pass_frame() }
+  game
+}
+
+test "the bus pulls in, counts down its passengers and leaves" {
+  expect bus_stop(game_at(9).today).text().contains("bus stop")
+  expect bus_stop(game_at(15).today).text().lines()[1].starts_with("RS 40 │")
+  expect bus_stop(game_at(25).today).text().contains("│ TOURS 35 │")
+  expect bus_stop(game_at(60).today).text().contains("bus stop")
+}
+
+test "the train in the station shows its riders and its empty seats" {
+  expect coaster(game_at(34)).text().contains(":) :) └┘ └┘ └┘ └┘")
+}
+
+test "everyone who has spilled is on the midway" {
+  today = game_at(70).today
+  crowd = midway(today).text()
+  expect today.spills == 16 and crowd.count("o") + crowd.count("ö") == 16
+}
