@@ -92,11 +92,18 @@ fn arrow(from: Square, to: Square) -> Str {
   }
 }
 
+table mark_for(is_standing: Bool, will_stand: Bool, was_overtaken: Bool) -> Str {
+  true | _    | _    => "!"
+  _    | true | _    => "*"
+  _    | _    | true => "#"
+  _    | _    | _    => " "
+}
+
 fn draw_visitor(edit frame: Frame, game: App, who: Visitor) {
   will_stand = game.will_stand.has(who.ticket)
-  mark = if who.is_standing { "!" } else if will_stand { "*" } else { " " }
-  was_spared = game.notice is some(:refused(:visitors(squares))) and squares.has(who.square)
-  style = if was_spared {
+  mark = mark_for(who.is_standing, will_stand, not who.overtaken_by.is_empty())
+  blocked_a_change = game.notice is some(:refused(:visitors(squares))) and squares.has(who.square)
+  style = if blocked_a_change {
     Style { color: :red, bold: true, reverse: true }
   } else {
     Style { ..mood_style(who.mood()), reverse: will_stand }

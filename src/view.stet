@@ -1,7 +1,8 @@
 // What the screen shows, and what each key does.
 import extra/term_ui as ui
 import extra/tui { Frame, Key, Style }
-import ./app { App, Notice }
+import ./app { App }
+import ./dashboard
 import ./pen { Direction }
 import ./pen_view
 import ./scenery
@@ -42,22 +43,13 @@ fn is_typed(letter: Char) -> Bool {
 
 fn draw(edit frame: Frame, game: App) {
   frame.put(1, 0, "MIND THE ROPES", Style { bold: true })
+  frame.put(16, 0, dashboard.header(game), Style {})
   frame.put_frame(0, 1, scenery.coaster(game))
   frame.put_frame(1, 6, scenery.bus_stop(game.today))
   frame.put_frame(1, 11, scenery.midway(game.today))
   frame.put_frame(14, 6, pen_view.draw(game))
-  if game.notice is some(notice) {
-    frame.put(1, 21, describe(notice), Style { color: :red, bold: true })
-  }
-
+  frame.put_frame(64, 7, dashboard.tallies(game.today))
+  (advice, style) = dashboard.advice(game)
+  frame.put(1, 20, advice, style)
   frame.put(1, 23, "arrows run   w a s d hook or unhook   q quit", Style { dim: true })
-}
-
-fn describe(notice: Notice) -> Text {
-  match notice {
-    :fence => "The fence doesn't unhook."
-    :refused(:entrance) => "Refused: that would cut the entrance off from the ride."
-    :refused(:visitors(squares)) =>
-      "Refused: that would seal in {squares.size.with_noun("visitor", "visitors")}."
-  }
 }

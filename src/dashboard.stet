@@ -1,0 +1,85 @@
+// The words and numbers around the pen: the clock, the tallies and a line of advice.
+import extra/tui { Frame, Style }
+import ./app { App, Notice }
+import ./day { Day, seats }
+import ./pen { Pen, entrance }
+import ./score
+import ./timetable { closing_time }
+
+const opening_hour = 10
+const timeline_width = 40
+const tally_width = 15
+
+pub fn clock(minute: Int) -> Text {
+  hour = opening_hour + minute / 60
+  "{(hour + 11) % 12 + 1}:{(minute % 60).zero_pad(2)} {if hour < 12 { "am" } else { "pm" }}"
+}
+
+pub fn header(game: App) -> Text {
+  done = game.today.minute * timeline_width / closing_time
+  timeline = "━".repeat(done) + "─".repeat(timeline_width - done)
+  "{clock(game.today.minute).pad_start(8)} {timeline} closes {clock(closing_time)}"
+}
+
+pub fn tallies(today: Day) -> Frame {
+  var frame = Frame.new((tally_width, 12))
+  put_tally(edit frame, 0, "Score", score.points(today), Style { bold: true })
+  put_tally(edit frame, 2, "Riders", today.boarding.order.size, Style { color: :green })
+  put_tally(edit frame, 3, "Spills", today.spills, warning_if_any(today.spills))
+  grievances = today.boarding.grievances
+  put_tally(edit frame, 4, "Grievances", grievances, warning_if_any(grievances))
+  put_tally(edit frame, 5, "Empty seats", score.empty_seats(today), Style {})
+  put_tally(edit frame, 7, "In line", today.line.visitors.size, Style {})
+  put_tally(edit frame, 8, "Walk", walk_length(today.line.pen), Style {})
+  if today.timetable.next_bus(today.minute) is some(bus) {
+    put_tally(edit frame, 10, "Next bus of", bus.passengers, Style { color: :yellow })
+    frame.put(0, 11, "in {bus.arrives - today.minute} min", Style { color: :yellow })
+  } else {
+    frame.put(0, 10, "No more buses", Style { dim: true })
+  }
+
+  frame
+}
+
+fn put_tally(edit frame: Frame, row: Int, label: Str, value: Int, style: Style) {
+  frame.put(0, row, "{label}{"{value}".pad_start(tally_width - label.size)}", style)
+}
+
+fn warning_if_any(count: Int) -> Style {
+  Style { color: if count > 0 { :red } else { :usual } }
+}
+
+fn walk_length(layout: Pen) -> Size {
+  layout.distances.get(entrance) else panic("the entrance always has a way to the ride")
+}
+
+// Returns what most needs the player's attention.
+pub fn advice(game: App) -> (Text, Style) {
+  if game.notice is some(notice) { return (describe(notice), Style { color: :red, bold: true }) }
+  today = game.today
+  warning = Style { color: :yellow }
+  if today.line.visitors.any(each => each.square == entrance and each.is_standing) {
+    ("The entrance is jammed! Whoever comes now spills onto the midway.", Style { color: :red })
+  } else if not game.will_stand.is_empty() {
+    ("Those marked * will have to stand. Hook a rope in front of the first of them.", warning)
+  } else if today.line.visitors.any(each => not each.overtaken_by.is_empty()) {
+    ("Those marked # were overtaken. Let a switchback empty before you unhook it.", warning)
+  } else if is_running_light(today) and walk_length(today.line.pen) > pen.columns {
+    ("The cars are leaving half empty. Unhook the switchbacks that nobody is in.", warning)
+  } else {
+    ("All is well.", Style { dim: true })
+  }
+}
+
+fn is_running_light(today: Day) -> Bool {
+  today.departed.last() is some(train) and 2 * train.size <= seats
+}
+
+fn describe(notice: Notice) -> Text {
+  match notice {
+    :fence => "The fence doesn't unhook."
+    :refused(:entrance) => "Refused: that would cut the entrance off from the ride."
+    :refused(:visitors(squares)) =>
+      "Refused: that would seal in {squares.size.with_noun("visitor", "visitors")}."
+  }
+}

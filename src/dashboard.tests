@@ -1,0 +1,48 @@
+import ./timetable { Bus, Timetable }
+
+test clock {
+  0   => "10:00 am"
+  119 => "11:59 am"
+  120 => "12:00 pm"
+  185 => "1:05 pm"
+  600 => "8:00 pm"
+}
+
+fn game_with_bus(passengers: Int) -> App {
+  App { seed: 1, today: Day.new(Timetable { buses: [Bus { arrives: 4, passengers }] }) }
+}
+
+fn App.run_until(edit self, minute: Int) {
+  while @today.minute < minute { @pass_frame() }
+}
+
+test "the tallies follow the day" {
+  var game = game_with_bus(40)
+  expect tallies(game.today).text().contains("Next bus of  40\nin 4 min")
+  game.run_until(100)
+  expect tallies(game.today)
+    .text()
+    .starts_with(
+      "Score        10\n\nRiders       24\nSpills       16\nGrievances    0\nEmpty seats  12\n"
+    )
+}
+
+test "a crowd that's left alone brings a warning, and then a jam" {
+  var game = game_with_bus(40)
+  expect advice(game).0 == "All is well."
+  game.run_until(12)
+  expect advice(game).0.contains("will have to stand")
+  game.run_until(30)
+  expect advice(game).0.contains("jammed")
+}
+
+test "a switchback that isn't needed is pointed out, and so is cutting" {
+  var game = game_with_bus(6)
+  for _ in 0..8 { game.run(:right) }
+  game.toggle_rope(:up)
+  game.run_until(16)
+  expect advice(game).0.contains("half empty")
+  game.toggle_rope(:up)
+  game.run_until(17)
+  expect advice(game).0.contains("overtaken")
+}
