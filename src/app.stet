@@ -33,6 +33,8 @@ pub data App {
 
 pub fn App.new(seed: Seed) -> App { App { seed, today: Day.new(Timetable.for_seed(seed)) } }
 
+pub fn App.next_day(self) -> App { App.new((@seed + 1) % seed_count) }
+
 // The attendant ducks under ropes and squeezes past visitors, so only the fence stops them.
 pub fn App.run(edit self, direction: Direction) {
   if @attendant.next(direction) is some(next) { @attendant = next }

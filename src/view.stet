@@ -5,9 +5,11 @@ import ./app { App }
 import ./dashboard
 import ./pen { Direction }
 import ./pen_view
+import ./report
 import ./scenery
 
 const frame_time = 90ms
+const faint = Style { dim: true }
 
 table run_key(direction: Direction) -> Key {
   :up    => :up
@@ -27,6 +29,10 @@ table rope_key(direction: Direction) -> Char {
 // `if ui.is_pressed(…)` or `if ui.every(…)`.
 pub fn show(edit game: App) {
   ui.canvas((edit frame) => draw(edit frame, game))
+  if game.today.is_closed() { closing_report(edit game) } else { play(edit game) }
+}
+
+fn play(edit game: App) {
   if ui.every("frame", frame_time) { game.pass_frame() }
   for direction in Direction.all {
     if ui.is_pressed(run_key(direction)) { game.run(direction) }
@@ -34,6 +40,20 @@ pub fn show(edit game: App) {
   }
 
   if is_typed('q') { ui.quit() }
+}
+
+// No key that runs or hooks does anything here, so a player who's still busy can't dismiss it.
+fn closing_report(edit game: App) {
+  ui.dialog("report", "Closing time, day {game.seed}", width: :fixed(62), () => {
+    ui.column(padding: (2, 1), () => {
+      for line in report.lines(game.today) { ui.label(line) }
+    })
+
+    ui.label("n next day   r this day again   q quit", style: faint, align: :center)
+    if is_typed('n') { game = game.next_day() }
+    if is_typed('r') { game = App.new(game.seed) }
+    if is_typed('q') { ui.quit() }
+  })
 }
 
 // Caps Lock makes no difference.
@@ -51,5 +71,5 @@ fn draw(edit frame: Frame, game: App) {
   frame.put_frame(64, 7, dashboard.tallies(game.today))
   (advice, style) = dashboard.advice(game)
   frame.put(1, 20, advice, style)
-  frame.put(1, 23, "arrows run   w a s d hook or unhook   q quit", Style { dim: true })
+  frame.put(1, 23, "arrows run   w a s d hook or unhook   q quit", faint)
 }

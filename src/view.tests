@@ -1,4 +1,5 @@
 // A Session runs the view with no terminal.
+import ./app { Seed }
 import ./day { Day }
 import ./timetable { Bus, Timetable }
 import ./post
@@ -77,3 +78,20 @@ test "those who stand are marked, and frown" {
   player.wait(31)
   expect player.screen().contains(":|!┊:|!│")
 }
+
+fn Player.skip_to_closing(edit self) {
+  while not @game.today.is_closed() { @game.pass_frame() }
+  _ = @screen()
+}
+
+test "the report comes at closing time, and stays until a day is chosen" {
+  var player = Player.new(8)
+  player.skip_to_closing()
+  player.press("wasd{up}{left} \r")
+  expect player.screen().contains("Riders served                8 of 8") and player.way() == 11
+  (key, seed) = each(("r", 1), ("n", 2))
+  player.press(key)
+  expect player.game == App.new(Seed(seed)) and not player.screen().contains("Closing time")
+}
+
+test "the day after the last is the first" { expect App.new(999_999).next_day().seed == 0 }
