@@ -23,6 +23,8 @@ pub data App {
   seed: Seed,
   today: Day,
   attendant: Post = Post { column: 1, row: 1 },
+  is_paused: Bool = false,
+  is_fast: Bool = false,
   // Frames since the day began.
   frame: Size = 0,
   notice: Notice? = none,

@@ -13,7 +13,7 @@ with Env = FakeEnv.new(),
 test "q quits, and the terminal is put back" {
   // If the q were lost, the program would rightly keep running.
   run_as_written()
-  Stdin.after(1s, "w")
+  Stdin.after(1s, " ")
   Stdin.after(2s, "q")
   expect main() == 0 and Terminal.mode is :normal
   expect Stdout.out.contains("MIND THE ROPES")
@@ -35,4 +35,16 @@ test "the terminal is put back after SIGTERM" {
 test "it says so if there's no terminal" {
   Terminal.attached = false
   expect main() == 1 and Log.lines.any(line => line.contains("can't use the terminal"))
+}
+
+test "--day chooses the day, which waits at the instructions" {
+  run_as_written()
+  Env.arguments = ["--day", "42"]
+  Stdin.after(10s, "q")
+  expect main() == 0 and Stdout.out.contains("day 42") and not Stdout.out.contains("10:01")
+}
+
+test "a day that isn't a number from 0 to 999,999 is refused" {
+  Env.arguments = ["--day", each("-1", "1000000", "monday")]
+  expect main() == 2
 }

@@ -95,3 +95,42 @@ test "the report comes at closing time, and stays until a day is chosen" {
 }
 
 test "the day after the last is the first" { expect App.new(999_999).next_day().seed == 0 }
+
+test "space stops the clock and the ropes, and shows the instructions" {
+  var player = Player.new(0)
+  player.wait(2)
+  player.press(" w")
+  player.wait(5)
+  expect player.game.today.minute == 2 and player.way() == 11
+  expect player.screen().contains("spill -2   grievance -1")
+    and player.screen().contains("carry on")
+  player.press(" ")
+  player.wait(1)
+  expect player.game.today.minute == 3
+}
+
+test "f speeds the clock up" {
+  var player = Player.new(0)
+  player.press("f")
+  for _ in 0..40 {
+    player.session.advance(25ms)
+    _ = player.screen()
+  }
+
+  expect player.game.today.minute == 10
+}
+
+test "in a window that's too small, the game waits and can still be quit" {
+  var player = Player.new(0)
+  player.session.resize(each((79, 24), (80, 23), (1, 1)))
+  _ = player.screen()
+  player.wait(3)
+  player.press("q")
+  expect player.game.frame == 0 and player.session.has_quit()
+}
+
+test "in a large window, the game is in the middle" {
+  var player = Player.new(0)
+  player.session.resize((100, 30))
+  expect player.screen().lines()[3].starts_with("{" ".repeat(11)}MIND THE ROPES")
+}

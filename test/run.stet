@@ -29,9 +29,12 @@ fn main() {
   :started(child) = exec.start(program, options) else panic("it didn't start")
   terminal = Exec.stream(child, :input) else panic("it has no terminal")
   var screen = tui.Pane.new(80, 24, 0)
-  wait_for(terminal, edit screen, "MIND THE ROPES")
-  terminal.add("w".bytes)
-  wait_for(terminal, edit screen, "↓ ┃ →")
+  wait_for(terminal, edit screen, "open the ride")
+  terminal.add(" ".bytes)
+  wait_for(terminal, edit screen, "bus stop")
+  terminal.add("\x1b[C\x1b[Cwf".bytes)
+  wait_for(terminal, edit screen, "Walk         21")
+  wait_for(terminal, edit screen, "TOURS")
   terminal.add("q".bytes)
 
   // Read to the end, since it can't end while the terminal's buffer is full.
