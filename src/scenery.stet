@@ -26,8 +26,8 @@ pub fn coaster(game: App) -> Frame {
   // As a train leaves, the next hurries in from the right.
   since_departure = game.frame % (minutes_between_trains * frames_per_minute)
   if game.today.departed.last() is some(train) {
-    draw_train(edit frame, station_column - 2 * since_departure, train)
-    draw_train(edit frame, station_column + max(22 - 6 * since_departure, 0), game.today.loading)
+    draw_train(edit frame, station_column - 3 * since_departure, train)
+    draw_train(edit frame, station_column + max(21 - 3 * since_departure, 0), game.today.loading)
   } else {
     draw_train(edit frame, station_column, game.today.loading)
   }
