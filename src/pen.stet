@@ -30,6 +30,46 @@ pub type Pen {
   // The steps from each square to the gate. A square that's sealed off has no entry.
   pub readonly distances: Map<Square, Size>,
 }
+  // The lemmas at the end of this file show that these make the distances exact.
+  claim @distances.get(gate) == 0
+  claim leads_to_gate(@ropes, @distances)
+  claim every from: Square { misses_no_step(@ropes, @distances, from) }
+
+// The two squares are side by side, with no rope between them.
+pub spec fn is_open(ropes: Set<Rope>, a: Square, b: Square) -> Bool {
+  (a.row == b.row and a.column + 1 == b.column and not ropes.has(:right_of(a)))
+    or (a.row == b.row and b.column + 1 == a.column and not ropes.has(:right_of(b)))
+    or (a.column == b.column and a.row + 1 == b.row and not ropes.has(:below(a)))
+    or (a.column == b.column and b.row + 1 == a.row and not ropes.has(:below(b)))
+}
+
+// The step is open, and leaves one step fewer to go.
+pub spec fn is_step_nearer(
+  ropes: Set<Rope>,
+  distances: Map<Square, Size>,
+  from: Square,
+  to: Square,
+) -> Bool {
+  is_open(ropes, from, to)
+    and distances.has(from)
+    and distances.has(to)
+    and distances[to] + 1 == distances[from]
+}
+
+spec fn leads_to_gate(ropes: Set<Rope>, distances: Map<Square, Size>) -> Bool {
+  every from, _ in distances {
+    from == gate or any to: Square { is_step_nearer(ropes, distances, from, to) }
+  }
+}
+
+// If this square has a distance, so does each that's open to it, and that's at most one more.
+spec fn misses_no_step(ropes: Set<Rope>, distances: Map<Square, Size>, from: Square) -> Bool {
+  every to: Square {
+    if distances.has(from) and is_open(ropes, from, to) {
+      distances.has(to) and distances[to] <= distances[from] + 1
+    }
+  }
+}
 
 pub fn Pen.new(take ropes: Set<Rope>) -> Pen {
   distances = distances_to_gate(ropes)
@@ -50,6 +90,10 @@ pub fn Pen.at_opening() -> Pen {
 
 // Returns the pen with this rope hooked if it wasn't, or unhooked if it was.
 pub fn Pen.toggled(self, rope: Rope) -> Pen {
+  claim every other: Rope {
+    result.ropes.has(other) == (@ropes.has(other) != (other == rope))
+  }
+
   var ropes = @ropes
   if ropes.has(rope) { _ = ropes.swap_remove(rope) } else { ropes.add(rope) }
   Pen.new(ropes)
@@ -59,6 +103,10 @@ pub fn Pen.has_way_from(self, square: Square) -> Bool { @distances.has(square) }
 
 // Returns the squares that begin a shortest way from this one to the gate.
 pub fn Pen.steps_from(self, square: Square) -> List<Square> {
+  claim every next: Square {
+    result.has(next) == is_step_nearer(@ropes, @distances, square, next)
+  }
+
   distance = @distances.get(square) else return []
   open_neighbors(@ropes, square).filter(next => @distances.get(next) is some(d) and d < distance)
 }
@@ -81,27 +129,97 @@ fn neighbor(ropes: Set<Rope>, from: Square, direction: Direction) -> Square? {
 }
 
 fn open_neighbors(ropes: Set<Rope>, from: Square) -> List<Square> {
+  claim every to: Square { result.has(to) == is_open(ropes, from, to) }
+
   Direction.all.filter_map(direction => neighbor(ropes, from, direction))
 }
 
 // A breadth-first search, outward from the gate.
 fn distances_to_gate(ropes: Set<Rope>) -> Map<Square, Size> {
-  var distances = Map<Square, Size>(), frontier: List<Square> = [gate], steps: Size = 0
+  claim result.get(gate) == 0 and leads_to_gate(ropes, result)
+  claim every from: Square { misses_no_step(ropes, result, from) }
+
+  var distances = Map<Square, Size>(), steps: Size = 0
   distances[gate] = 0
-  while not frontier.is_empty() {
-    var found = List<Square>()
-    for square in frontier {
-      for next in open_neighbors(ropes, square) {
-        if not distances.has(next) {
-          distances[next] = steps + 1
-          found.push(next)
-        }
+  loop {
+    invariant distances.get(gate) == 0 and leads_to_gate(ropes, distances)
+    invariant every _, distance in distances { distance <= steps }
+    invariant every from, distance in distances {
+      distance == steps or misses_no_step(ropes, distances, from)
+    }
+
+    found = next_ring(ropes, distances, steps)
+    if found.is_empty() { return distances }
+    steps += 1
+    set_all(edit distances, found, steps)
+  }
+}
+
+// Returns the squares with no distance yet that are one step from a square at this distance.
+fn next_ring(ropes: Set<Rope>, distances: Map<Square, Size>, steps: Size) -> List<Square> {
+  claim every to in result {
+    not distances.has(to)
+      and any from: Square { distances.get(from) == steps and is_open(ropes, to, from) }
+  }
+
+  claim every from: Square, to: Square {
+    if distances.get(from) == steps and is_open(ropes, from, to) {
+      distances.has(to) or result.has(to)
+    }
+  }
+
+  var found = List<Square>()
+  for from, distance in distances {
+    invariant every done: Square, to: Square {
+      if distances.get(done) == steps and not _rest.has(done) and is_open(ropes, done, to) {
+        distances.has(to) or found.has(to)
       }
     }
 
-    frontier = found
-    steps += 1
+    if distance == steps {
+      found.append(open_neighbors(ropes, from).filter(to => not distances.has(to)))
+    }
   }
 
-  distances
+  found
+}
+
+fn set_all(edit distances: Map<Square, Size>, squares: [Square], steps: Size) {
+  claim every square: Square {
+    if squares.has(square) {
+      distances.get(square) == steps
+    } else {
+      distances.get(square) == (old distances).get(square)
+    }
+  }
+
+  for square in squares { distances[square] = steps }
+}
+
+// The squares that someone could walk through in turn, ending at the gate.
+pub spec fn is_way(ropes: Set<Rope>, way: [Square]) -> Bool {
+  way.size > 0
+    and way[way.size - 1] == gate
+    and every at in 1..way.size { is_open(ropes, way[at - 1], way[at]) }
+}
+
+// A square from which there's a way has a distance, and no way from it is shorter than that.
+pub proof fn no_way_is_shorter(pen: Pen, way: [Square]) {
+  require is_way(pen.ropes, way)
+  claim pen.distances.has(way[0]) and pen.distances[way[0]] <= way.size - 1
+
+  if way.size > 1 {
+    no_way_is_shorter(pen, way[1..])
+    prove misses_no_step(pen.ropes, pen.distances, way[1])
+  }
+}
+
+// From a square that has a distance, there's a way of just that many steps.
+pub spec fn shortest_way(pen: Pen, from: Square) -> [Square] {
+  require pen.distances.has(from)
+  claim is_way(pen.ropes, result) and result[0] == from and result.size - 1 == pen.distances[from]
+  decreases pen.distances[from]
+
+  next = pen.steps_from(from).first() else return [from]
+  [from] + shortest_way(pen, next)
 }
