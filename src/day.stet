@@ -24,6 +24,11 @@ pub type Day {
   pub readonly loading: Train = [],
   pub readonly departed: List<Train> = [],
 }
+  // Everyone who came has ridden, has spilled or is in the pen.
+  claim @arrivals == @boarding.order.size + @spills + @line.visitors.size
+  // Every rider has a seat on a train, and no train has more riders than seats.
+  claim @boarding.order.size == @loading.size + @departed.sum(train => train.size)
+  claim @loading.size <= seats and every train in @departed { train.size <= seats }
 
 pub fn Day.new(take schedule: Timetable) -> Day {
   Day { timetable: schedule, line: Line.new(), boarding: Boarding.new() }

@@ -7,11 +7,38 @@ import ./visitor { Visitor }
 pub type Refusal = visitors(List<Square>) | entrance
 
 pub type Line { pub readonly pen: Pen, pub readonly visitors: List<Visitor> }
+  // Nobody is sealed in, and nor would a newcomer be.
+  claim every each in @visitors { @pen.has_way_from(each.square) }
+  claim @pen.has_way_from(entrance)
+  claim have_room(@visitors)
+
+// No two share a square.
+spec fn have_room(visitors: [Visitor]) -> Bool {
+  every square: Square { visitors.count(each => each.square == square) <= 1 }
+}
+
+// In one minute, a visitor either takes a step along a shortest way, or stands and minds it.
+spec fn took_a_turn(layout: Pen, was: Visitor, now: Visitor) -> Bool {
+  now.ticket == was.ticket
+    and if now.is_standing {
+      now.square == was.square and now.minutes_stood == was.minutes_stood + 1
+    } else {
+      pen.is_step_nearer(layout.ropes, layout.distances, was.square, now.square)
+        and now.minutes_stood == was.minutes_stood
+    }
+}
 
 pub fn Line.new() -> Line { Line { pen: Pen.at_opening(), visitors: [] } }
 
 // Hooks or unhooks a rope. Fails, and changes nothing, if that would seal anyone in.
 pub fn Line.toggle(edit self, rope: Rope) {
+  spec wanted = (old @pen).toggled(rope)
+  claim succeeds
+    == (wanted.has_way_from(entrance)
+      and every each in @visitors { wanted.has_way_from(each.square) })
+  claim identical(@pen, if succeeds { wanted } else { old @pen })
+  claim @visitors == old @visitors
+
   changed = @pen.toggled(rope)
   sealed_in = @visitors.filter(visitor => not changed.has_way_from(visitor.square))
   if not sealed_in.is_empty() {
@@ -24,6 +51,10 @@ pub fn Line.toggle(edit self, rope: Rope) {
 
 // Lets a visitor in. Returns false if someone is still in the entrance.
 pub fn Line.admit(edit self, ticket: Ticket) -> Bool {
+  claim result == every each in old @visitors { each.square != entrance }
+  claim @visitors
+    == if result { old @visitors + [Visitor { ticket, square: entrance }] } else { old @visitors }
+
   if is_taken(@visitors, entrance) { return false }
   @visitors.push(Visitor { ticket, square: entrance })
   true
@@ -31,11 +62,21 @@ pub fn Line.admit(edit self, ticket: Ticket) -> Bool {
 
 // Removes and returns the visitor at the gate, if there is one.
 pub fn Line.take_from_gate(edit self) -> Visitor? {
+  claim (result is none) == every each in old @visitors { each.square != gate }
+  claim if result is some(rider) { rider.square == gate and (old @visitors).has(rider) }
+  claim every each in old @visitors { each.square == gate or @visitors.has(each) }
+  claim @visitors.size == (old @visitors).size - if result is none { 0 } else { 1 }
+
   @visitors.remove(try @visitors.find_where(visitor => visitor.square == gate))
 }
 
 // Has everyone take a step or stand still.
 pub fn Line.advance(edit self) {
+  claim identical(@pen, old @pen) and @visitors.size == (old @visitors).size
+  claim every was in old @visitors {
+    any now in @visitors { took_a_turn(@pen, was, now) }
+  }
+
   // The front moves first, so that a packed line moves as one. Of two who want the same square, the
   // earlier arrival gets it.
   @visitors.sort_by(visitor => (distance(@pen, visitor), visitor.ticket))
@@ -44,7 +85,14 @@ pub fn Line.advance(edit self) {
 }
 
 fn walk_in_order(layout: Pen, edit visitors: [Visitor]) {
+  claim if have_room(old visitors) { have_room(visitors) }
+  claim every at in 0..visitors.size { took_a_turn(layout, (old visitors)[at], visitors[at]) }
+
   for at in 0..visitors.size {
+    invariant if have_room(old visitors) { have_room(visitors) }
+    invariant every done in 0..at { took_a_turn(layout, (old visitors)[done], visitors[done]) }
+    invariant every left in at..visitors.size { visitors[left] == (old visitors)[left] }
+
     steps = layout.steps_from(visitors[at].square)
     match steps.find_where(square => not is_taken(visitors, square)) {
       some(free) => visitors[at].walk_to(steps[free])
@@ -54,6 +102,11 @@ fn walk_in_order(layout: Pen, edit visitors: [Visitor]) {
 }
 
 fn notice_overtaking(layout: Pen, edit visitors: [Visitor]) {
+  claim if have_room(old visitors) { have_room(visitors) }
+  claim every at in 0..visitors.size {
+    visitors[at] == Visitor { ..(old visitors)[at], overtaken_by: visitors[at].overtaken_by }
+  }
+
   places = visitors.map(visitor => (visitor.ticket, distance(layout, visitor)))
   for edit visitor in visitors {
     own_distance = distance(layout, visitor)

@@ -30,7 +30,7 @@ pub type Pen {
   // The steps from each square to the gate. A square that's sealed off has no entry.
   pub readonly distances: Map<Square, Size>,
 }
-  // The lemmas at the end of this file show that these make the distances exact.
+  // `no_way_is_shorter` and `shortest_way` show that these make the distances exact.
   claim @distances.get(gate) == 0
   claim leads_to_gate(@ropes, @distances)
   claim every from: Square { misses_no_step(@ropes, @distances, from) }
@@ -79,13 +79,22 @@ pub fn Pen.new(take ropes: Set<Rope>) -> Pen {
 // The pen as the day begins. The top row leads straight to the ride, and under it hang six
 // switchbacks, each of which is put to use by hooking one rope across that row.
 pub fn Pen.at_opening() -> Pen {
+  claim result.has_way_from(entrance)
+
   var ropes = Set<Rope>()
   for column in 0..columns - 1 {
+    invariant every square: Square {
+      if ropes.has(:right_of(square)) { square.row > 0 }
+    }
+
     lowest = if column % 2 == 0 { rows - 2 } else { rows - 1 }
     for row in 1..=lowest { ropes.add(:right_of(Square { column, row })) }
   }
 
-  Pen.new(ropes)
+  opening = Pen.new(ropes)
+  spec top_row = range_list(0, columns).map(column => Square { column, row: 0 })
+  proof no_way_is_shorter(opening, top_row)
+  opening
 }
 
 // Returns the pen with this rope hooked if it wasn't, or unhooked if it was.
