@@ -48,3 +48,11 @@ test "a day that isn't a number from 0 to 999,999 is refused" {
   Env.arguments = ["--day", each("-1", "1000000", "monday")]
   expect main() == 2
 }
+
+test "a whole day ends in a report" {
+  set_time_limit(120s)
+  run_as_written()
+  Stdin.after(1s, " ")
+  Stdin.after(4m, "q")
+  expect main() == 0 and Stdout.out.contains("Worst case of cutting")
+}

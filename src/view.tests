@@ -134,3 +134,23 @@ test "in a large window, the game is in the middle" {
   player.session.resize((100, 30))
   expect player.screen().lines()[3].starts_with("{" ".repeat(11)}MIND THE ROPES")
 }
+
+type Move = up | down | left | right | w | a | s | d | wait
+
+test "whatever is pressed, the attendant is on the screen and the entrance is open" (
+  moves: List<Move>,
+) {
+  var player = Player.new(40)
+  for move in moves {
+    match move {
+      :up => player.press(up)
+      :down => player.press(down)
+      :left => player.press(left)
+      :right => player.press(right)
+      :w | :a | :s | :d => player.press(move.name)
+      :wait => player.wait(1)
+    }
+
+    expect player.screen().count("@") == 1 and player.way() is not none
+  }
+}
