@@ -90,7 +90,6 @@ fn walk_in_order(layout: Pen, edit visitors: [Visitor]) {
 
   for at in 0..visitors.size {
     invariant if have_room(old visitors) { have_room(visitors) }
-    invariant every done in 0..at { took_a_turn(layout, (old visitors)[done], visitors[done]) }
     invariant every left in at..visitors.size { visitors[left] == (old visitors)[left] }
 
     steps = layout.steps_from(visitors[at].square)

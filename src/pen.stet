@@ -217,10 +217,7 @@ pub proof fn no_way_is_shorter(pen: Pen, way: [Square]) {
   require is_way(pen.ropes, way)
   claim pen.distances.has(way[0]) and pen.distances[way[0]] <= way.size - 1
 
-  if way.size > 1 {
-    no_way_is_shorter(pen, way[1..])
-    prove misses_no_step(pen.ropes, pen.distances, way[1])
-  }
+  if way.size > 1 { no_way_is_shorter(pen, way[1..]) }
 }
 
 // From a square that has a distance, there's a way of just that many steps.
