@@ -18,3 +18,23 @@
 4. Nobody vanishes or is counted twice: everyone who came has ridden, has spilled or is in the pen.
 5. Two visitors never share a square, and a train never takes more riders than it has seats.
 6. Walking never upsets anyone. Standing still and being overtaken always do.
+
+## Other rules
+- The ride is open from 10 am to 8 pm. The last train leaves at closing time, with whoever is on it.
+- A day has six buses, of about 12 to 42 people. The smallest is first and the largest last, with the
+  others in any order. Strollers come alone between buses, until the last bus.
+- One visitor arrives in a minute at most, and spills if the entrance square is still taken once the
+  line has moved. So a line that turns back through the entrance causes spills too.
+- One visitor boards in a minute at most, from the top right square.
+- Of two visitors who want the same square, the earlier arrival gets it. Among equally short steps, a
+  visitor takes the first that's free of right, up, down and left.
+- A visitor is overtaken when a later arrival is fewer steps from the ride. Each such person counts
+  once, as eight minutes of standing. This affects the mood, and only boarding makes a grievance.
+- A visitor is restless after 8 minutes of standing, cross after 20 and fuming after 40. Nobody calms
+  down, and nobody leaves the line.
+- `*` marks those who'd stand five minutes or more if no rope changed and nobody else came.
+- The five stars take 35, 55, 70, 82 and 92 percent of a perfect score, which is 3 for each who came.
+- The attendant ducks under ropes and is in nobody's way. There's no limit on ropes, and the fence
+  can't be unhooked.
+- No rope can be changed during a pause or after closing. The clock also stops while the window is too
+  small.
