@@ -42,7 +42,7 @@ costs 2, and a grievance costs 1.
 - When the line moves, each visitor either stands or takes one step along a shortest open way, never
   through a rope. Only standing adds to the time that they've stood. Two never share a square.
 - The grievances are exactly the pairs in the boarding record that are out of order, and the worst case
-  is a rider whom nobody outdid. That the record has the right people in it is only tested.
+  is the rider in it who was passed by the most. That the record has the right people is only tested.
 - The number who came equals the riders, plus the spills, plus those in the pen. No train has more
   riders than seats.
 
