@@ -22,7 +22,9 @@ pub fn points(today: Day) -> Int {
 // The points if everyone who came had ridden happily and in order.
 pub fn perfect_points(today: Day) -> Int { Mood.happy.points * today.arrivals }
 
-pub fn stars(today: Day) -> Int {
+pub fn stars(today: Day) -> Int { stars_for(points(today), perfect_points(today)) }
+
+fn stars_for(scored: Int, perfect: Int) -> Int {
   percents_needed = [35, 55, 70, 82, 92]
-  percents_needed.count(percent => 100 * points(today) >= percent * perfect_points(today))
+  percents_needed.count(percent => 100 * scored >= percent * perfect)
 }

@@ -51,6 +51,31 @@ test "a grievance costs a point" {
   expect today.boarding.grievances == 1 and points(today) == 3 + 2 - 1
 }
 
+test "a star is earned on its threshold, and not a point short of it" {
+  (star, percent) = each((1, 35), (2, 55), (3, 70), (4, 82), (5, 92))
+  expect stars_for(6 * percent, 600) == star
+  expect stars_for(6 * percent - 1, 600) == star - 1
+}
+
+// 92 percent of 552 is 507.84, and 35 percent is 193.2. Neither is rounded in the player's favor.
+test stars_for {
+  552, 552  => 5
+  508, 552  => 5
+  507, 552  => 4
+  194, 552  => 1
+  193, 552  => 0
+  0, 552    => 0
+  -552, 552 => 0
+}
+
+test "those who are still in line at closing count against the stars" {
+  (shut_out, earned) = each((0, 5), (1, 4), (2, 3), (3, 3), (4, 2), (6, 1))
+  late_bus = Bus { arrives: 600 - shut_out, passengers: shut_out }
+  today = left_alone(Timetable { strollers: [0, 20, 40, 60, 80, 100, 120], buses: [late_bus] }, 0)
+  expect (points(today), perfect_points(today)) == (21, 21 + 3 * shut_out)
+  expect stars(today) == earned
+}
+
 test "no fixed layout earns more than two stars" {
   expect stars(left_alone(Timetable.for_seed(each(1..5)), each(0..=6))) <= 2
 }
