@@ -5,11 +5,11 @@ import ./day { Day }
 import ./pen { Column, Rope, Row, Square }
 import ./timetable { Timetable }
 
-const way_in = Square { column: 0, row: 0 }
-const way_out = Square { column: 11, row: 0 }
+pub const way_in = Square { column: 0, row: 0 }
+pub const way_out = Square { column: 11, row: 0 }
 
 // Every pair of squares that touch and have no rope between them, both ways round.
-fn openings(ropes: Set<Rope>) -> List<(Square, Square)> {
+pub fn openings(ropes: Set<Rope>) -> List<(Square, Square)> {
   var pairs = List<(Square, Square)>()
   for column in 0..12 {
     for row in 0..6 {
@@ -28,7 +28,7 @@ fn openings(ropes: Set<Rope>) -> List<(Square, Square)> {
 }
 
 // Shortens the known ways until none can be.
-fn plain_distances(ropes: Set<Rope>) -> Map<Square, Int> {
+pub fn plain_distances(ropes: Set<Rope>) -> Map<Square, Int> {
   pairs = openings(ropes)
   var known = Map.of_pairs([(way_out, 0)]), has_improved = true
   while has_improved {

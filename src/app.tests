@@ -1,0 +1,110 @@
+// Plays the game beside the plain park in model.tests, and compares them after every move.
+import random
+import ./model { Guest, Park }
+import ./pen { Column, Row, Square }
+import ./post { PostColumn, PostRow }
+import ./score
+import ./timetable { Bus }
+import ./visitor { Mood, Visitor }
+
+type SideBySide { game: App, park: Park }
+
+fn SideBySide.new(take game: App) -> SideBySide {
+  schedule = game.today.timetable
+  by_bus = schedule.buses.flat_map(bus => List.filled_by(bus.passengers, at => bus.arrives + at))
+  park = Park { ropes: game.today.line.pen.ropes, due: schedule.strollers + by_bus }
+  SideBySide { game, park }
+}
+
+fn as_guest(who: Visitor) -> Guest {
+  Guest {
+    number: who.ticket,
+    square: who.square,
+    is_standing: who.is_standing,
+    stood: who.minutes_stood,
+    passed_by: Set.of(who.overtaken_by.map(ticket => Int(ticket))),
+  }
+}
+
+fn SideBySide.compare(self) {
+  today = @game.today
+  expect today.minute == @park.minute
+  expect today.line.pen.ropes == @park.ropes
+  expect today.line.visitors.map(as_guest).sorted_by(guest => guest.number) == @park.waiting
+  expect today.spills == @park.spills
+  expect today.boarding.order.map(ticket => Int(ticket)) == @park.riders.map(rider => rider.number)
+  expect today.departed.map(train => Int(train.size)) == @park.trains
+
+  moods = today.departed.flat_map(train => train) + today.loading
+  expect moods.map(mood => "{mood.name}") == @park.riders.map(rider => rider.mood())
+  expect score.points(today) == @park.points()
+  expect @game.will_stand.map(ticket => Int(ticket)).sorted() == @park.starred()
+}
+
+fn SideBySide.toggle_rope(edit self, at: Post, direction: Direction) {
+  @game.attendant = at
+  @game.toggle_rope(direction)
+  match at.rope(direction) {
+    none => expect @game.notice is some(:fence)
+    some(rope) => if @park.toggle(rope) {
+      expect @game.notice is none
+    } else {
+      expect @game.notice is some(:refused(_))
+    }
+  }
+
+  @compare()
+}
+
+fn SideBySide.pass_minute(edit self) {
+  for _ in 0..4 { @game.pass_frame() }
+  @park.pass_minute()
+  @compare()
+}
+
+// Plays a whole day, and tries a rope about once in `pace` minutes.
+fn play_at_random(seed: Seed, pace: Int) -> Day {
+  var both = SideBySide.new(App.new(seed)), rng = random.new(seed)
+  for _ in 0..600 {
+    if rng.below(pace) == 0 {
+      // The top rows are chosen most, since that's where the visitors are.
+      at = Post { column: PostColumn(rng.below(13)), row: PostRow(rng.below(2 + rng.below(6))) }
+      both.toggle_rope(at, Direction.all[rng.below(4)])
+    }
+
+    both.pass_minute()
+  }
+
+  expect both.game.today.is_closed()
+  both.game.today
+}
+
+// With a frantic attendant the line keeps turning around, and with a calm one it packs and waits.
+table Pace | minutes: Int {
+  frantic  | 1
+  busy     | 4
+  calm     | 20
+}
+
+test "the game agrees with a plain park all day" (seed: Seed, pace: Pace) {
+  set_time_limit(120s)
+  _ = play_at_random(seed, pace.minutes)
+}
+
+test "such a day can have spills, cutting and riders in every mood" {
+  set_time_limit(120s)
+  today = play_at_random(3, Pace.busy.minutes)
+  expect today.spills > 0 and today.boarding.grievances > 0
+  expect Mood.all.all(mood => score.riders_in(today, mood) > 0)
+}
+
+test "a stand of five minutes is starred, and one of four isn't" {
+  // Six fill the train that leaves at minute 32. One who comes at 16 is at the gate by 28.
+  (comes, wait, is_starred) = each((15, 5, true), (16, 4, false))
+  schedule = Timetable { buses: [Bus { arrives: 4, passengers: 6 }], strollers: [comes] }
+  var both = SideBySide.new(App { seed: 1, today: Day.new(schedule) })
+  for _ in 0..20 { both.pass_minute() }
+  expect both.game.will_stand.has(6) == is_starred
+  for _ in 0..20 { both.pass_minute() }
+  expect both.park.riders[6].stood == wait
+}

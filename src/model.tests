@@ -1,0 +1,127 @@
+// A slow, plain park, written from the words of NOTES.md and README.md. Where rules.tests checks
+// that what the game did is allowed, this works out what it should have done. It shares no code or
+// constants with the game.
+import ./pen { Column, Rope, Row, Square }
+import ./rules { openings, plain_distances, way_in, way_out }
+
+pub data Guest {
+  number: Int,
+  square: Square,
+  is_standing: Bool = false,
+  stood: Int = 0,
+  passed_by: Set<Int> = Set(),
+}
+
+pub data Park {
+  ropes: Set<Rope>,
+  // The minutes at which someone comes.
+  due: List<Int>,
+  minute: Int = 0,
+  // In order of arrival.
+  waiting: List<Guest> = [],
+  // In order of boarding.
+  riders: List<Guest> = [],
+  spills: Int = 0,
+  // How many rode on each train that has left.
+  trains: List<Int> = [],
+}
+
+// What the ropes allow, worked out once so that a forecast needn't repeat it.
+data Routes { distances: Map<Square, Int>, open: Set<(Square, Square)> }
+
+fn Routes.new(ropes: Set<Rope>) -> Routes {
+  Routes { distances: plain_distances(ropes), open: Set.of(openings(ropes)) }
+}
+
+pub fn Guest.mood(self) -> Text {
+  fume = @stood + 8 * @passed_by.size
+  ["happy", "restless", "cross", "fuming"][[8, 20, 40].count(limit => fume >= limit)]
+}
+
+// Returns false if the change is refused.
+pub fn Park.toggle(edit self, rope: Rope) -> Bool {
+  var wanted = copy @ropes
+  if wanted.has(rope) { wanted.retain(other => other != rope) } else { wanted.add(rope) }
+  ways = plain_distances(wanted)
+  if not ways.has(way_in) or @waiting.any(guest => not ways.has(guest.square)) { return false }
+  @ropes = wanted
+  true
+}
+
+pub fn Park.pass_minute(edit self) { @pass_minute_on(Routes.new(@ropes)) }
+
+fn Park.pass_minute_on(edit self, routes: Routes) {
+  @board()
+  @walk(routes)
+  @resent(routes)
+  if @due.has(@minute) { @arrive() }
+  @minute += 1
+  if @minute % 16 == 0 or @minute == 600 { @trains.push(@seated()) }
+}
+
+fn Park.seated(self) -> Int { @riders.size - @trains.sum() }
+
+fn Park.is_free(self, square: Square) -> Bool { @waiting.all(guest => guest.square != square) }
+
+fn Park.board(edit self) {
+  if @seated() == 6 { return }
+  @riders.append(@waiting.filter(guest => guest.square == way_out))
+  @waiting.retain(guest => guest.square != way_out)
+}
+
+// The nearest go first. The sort is stable, so those who tie go in order of arrival.
+fn Park.walk(edit self, routes: Routes) {
+  places = List.filled_by(@waiting.size, at => at)
+  for at in places.sorted_by(at => routes.distances[@waiting[at].square]) {
+    step = @free_step(routes, @waiting[at].square)
+    edit guest = @waiting[at]
+    guest.is_standing = step is none
+    if step is some(square) { guest.square = square } else { guest.stood += 1 }
+  }
+}
+
+// Tries right, up, down and left.
+fn Park.free_step(self, routes: Routes, from: Square) -> Square? {
+  for (across, along) in [(1, 0), (0, -1), (0, 1), (-1, 0)] {
+    column = Column.of(from.column + across) else continue
+    row = Row.of(from.row + along) else continue
+    to = Square { column, row }
+    is_nearer = routes.open.has((from, to)) and routes.distances[to] < routes.distances[from]
+    if is_nearer and @is_free(to) { return to }
+  }
+
+  none
+}
+
+fn Park.resent(edit self, routes: Routes) {
+  to_go = @waiting.map(guest => routes.distances[guest.square])
+  for earlier in 0..@waiting.size {
+    for later in earlier + 1..@waiting.size {
+      if to_go[later] < to_go[earlier] { @waiting[earlier].passed_by.add(@waiting[later].number) }
+    }
+  }
+}
+
+fn Park.arrive(edit self) {
+  number = @due.count(minute => minute < @minute)
+  if @is_free(way_in) { @waiting.push(Guest { number, square: way_in }) } else { @spills += 1 }
+}
+
+// Those who'd stand five minutes or more if no rope changed and nobody else came.
+pub fn Park.starred(self) -> List<Int> {
+  routes = Routes.new(@ropes)
+  var future = Park { ..self, due: [] }
+  while future.minute < 600 and not future.waiting.is_empty() { future.pass_minute_on(routes) }
+  stood = Map.of(future.riders + future.waiting, guest => (guest.number, guest.stood))
+  @waiting.filter(guest => stood[guest.number] - guest.stood >= 5).map(guest => guest.number)
+}
+
+pub fn Park.points(self) -> Int {
+  worth = Map<Text, Int>.of_pairs([("happy", 3), ("restless", 2), ("cross", 1), ("fuming", 0)])
+  var points = -2 * @spills
+  for at, rider in @riders {
+    points += worth[rider.mood()] - @riders[at..].count(later => later.number < rider.number)
+  }
+
+  points
+}
