@@ -1,6 +1,6 @@
 // One day at the ride, a minute at a time: who boards, who walks and who spills.
 import ./boarding { Boarding, Ticket }
-import ./line { Line }
+import ./line { Line, holders }
 import ./pen { Rope }
 import ./timetable { Timetable, closing_time }
 import ./visitor { Mood }
@@ -26,6 +26,10 @@ pub type Day {
 }
   // Everyone who came has ridden, has spilled or is in the pen.
   claim @arrivals == @boarding.order.size + @spills + @line.visitors.size
+  // No ticket is counted twice, or before it's given out. So those that are missing are the spills.
+  claim every ticket: Ticket {
+    @boarding.order.count_of(ticket) + holders(@line.visitors, ticket) <= Int(ticket < @arrivals)
+  }
   // Every rider has a seat on a train, and no train has more riders than seats.
   claim @boarding.order.size == @loading.size + @departed.sum(train => train.size)
   claim @loading.size <= seats and every train in @departed { train.size <= seats }

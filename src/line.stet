@@ -11,6 +11,11 @@ pub type Line { pub readonly pen: Pen, pub readonly visitors: List<Visitor> }
   claim every each in @visitors { @pen.has_way_from(each.square) }
   claim @pen.has_way_from(entrance)
   claim have_room(@visitors)
+  claim every ticket: Ticket { holders(@visitors, ticket) <= 1 }
+
+pub spec fn holders(visitors: [Visitor], ticket: Ticket) -> Int {
+  visitors.count(each => each.ticket == ticket)
+}
 
 // No two share a square.
 spec fn have_room(visitors: [Visitor]) -> Bool {
@@ -51,6 +56,8 @@ pub fn Line.toggle(edit self, rope: Rope) {
 
 // Lets a visitor in. Returns false if someone is still in the entrance.
 pub fn Line.admit(edit self, ticket: Ticket) -> Bool {
+  // Tickets are given out in order of arrival.
+  proved require every each in @visitors { each.ticket < ticket }
   claim result == every each in old @visitors { each.square != entrance }
   claim @visitors
     == if result { old @visitors + [Visitor { ticket, square: entrance }] } else { old @visitors }
@@ -66,6 +73,9 @@ pub fn Line.take_from_gate(edit self) -> Visitor? {
   claim if result is some(rider) { rider.square == gate and (old @visitors).has(rider) }
   claim every each in old @visitors { each.square == gate or @visitors.has(each) }
   claim @visitors.size == (old @visitors).size - if result is none { 0 } else { 1 }
+  claim every ticket: Ticket {
+    holders(@visitors, ticket) == holders(old @visitors, ticket) - Int(result?.ticket == ticket)
+  }
 
   @visitors.remove(try @visitors.find_where(visitor => visitor.square == gate))
 }
@@ -77,6 +87,8 @@ pub fn Line.advance(edit self) {
     any now in @visitors { took_a_turn(@pen, was, now) }
   }
 
+  claim every ticket: Ticket { holders(@visitors, ticket) == holders(old @visitors, ticket) }
+
   // The front moves first, so that a packed line moves as one. Of two who want the same square, the
   // earlier arrival gets it.
   @visitors.sort_by(visitor => (distance(@pen, visitor), visitor.ticket))
@@ -85,6 +97,7 @@ pub fn Line.advance(edit self) {
 }
 
 fn walk_in_order(layout: Pen, edit visitors: [Visitor]) {
+  claim every ticket: Ticket { holders(visitors, ticket) == holders(old visitors, ticket) }
   claim if have_room(old visitors) { have_room(visitors) }
   claim every at in 0..visitors.size { took_a_turn(layout, (old visitors)[at], visitors[at]) }
 
@@ -101,6 +114,7 @@ fn walk_in_order(layout: Pen, edit visitors: [Visitor]) {
 }
 
 fn notice_overtaking(layout: Pen, edit visitors: [Visitor]) {
+  claim every ticket: Ticket { holders(visitors, ticket) == holders(old visitors, ticket) }
   claim if have_room(old visitors) { have_room(visitors) }
   claim every at in 0..visitors.size {
     visitors[at] == Visitor { ..(old visitors)[at], overtaken_by: visitors[at].overtaken_by }

@@ -6,6 +6,8 @@ const first_switchback = Rope.right_of(entrance)
 
 // The pen as it opens, with visitors on these squares in the order they arrived.
 fn line_with(squares: [Square]) -> Line {
+  require every square in squares { squares.count(other => other == square) == 1 }
+
   visitors = List.filled_by(squares.size, ticket => Visitor { ticket, square: squares[ticket] })
   Line { pen: Pen.at_opening(), visitors }
 }
