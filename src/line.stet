@@ -1,6 +1,7 @@
 // The visitors in the pen, how they move, and which rope changes they allow.
 import ./boarding { Ticket }
 import ./pen { Pen, Rope, Square, entrance, gate }
+import ./turn { is_held_up, steps_left, took_a_turn }
 import ./visitor { Visitor }
 
 // Why a rope change was refused. `visitors` has the squares of those who'd be sealed in.
@@ -20,17 +21,6 @@ pub spec fn holders(visitors: [Visitor], ticket: Ticket) -> Int {
 // No two share a square.
 spec fn have_room(visitors: [Visitor]) -> Bool {
   every square: Square { visitors.count(each => each.square == square) <= 1 }
-}
-
-// In one minute, a visitor either takes a step along a shortest way, or stands and minds it.
-spec fn took_a_turn(layout: Pen, was: Visitor, now: Visitor) -> Bool {
-  now.ticket == was.ticket
-    and if now.is_standing {
-      now.square == was.square and now.minutes_stood == was.minutes_stood + 1
-    } else {
-      pen.is_step_nearer(layout.ropes, layout.distances, was.square, now.square)
-        and now.minutes_stood == was.minutes_stood
-    }
 }
 
 pub fn Line.new() -> Line { Line { pen: Pen.at_opening(), visitors: [] } }
@@ -88,15 +78,38 @@ pub fn Line.advance(edit self) {
   }
 
   claim every ticket: Ticket { holders(@visitors, ticket) == holders(old @visitors, ticket) }
+  claim every each in @visitors {
+    if each.is_standing { is_held_up(@pen, @visitors, each) }
+  }
 
   // The front moves first, so that a packed line moves as one. Of two who want the same square, the
   // earlier arrival gets it.
   @visitors.sort_by(visitor => (distance(@pen, visitor), visitor.ticket))
+  proof tickets_differ(@visitors)
   walk_in_order(@pen, edit @visitors)
   notice_overtaking(@pen, edit @visitors)
 }
 
+proof fn tickets_differ(visitors: [Visitor]) {
+  require every ticket: Ticket { holders(visitors, ticket) <= 1 }
+  claim visitors.all_distinct(each => each.ticket)
+}
+
+spec fn is_front_first(layout: Pen, visitors: [Visitor]) -> Bool {
+  every second in 0..visitors.size {
+    every first in 0..second {
+      lead = steps_left(layout, visitors[second]) - steps_left(layout, visitors[first])
+      lead > 0 or (lead == 0 and visitors[first].ticket < visitors[second].ticket)
+    }
+  }
+}
+
 fn walk_in_order(layout: Pen, edit visitors: [Visitor]) {
+  proved require is_front_first(layout, visitors)
+  claim every each in visitors {
+    if each.is_standing { is_held_up(layout, visitors, each) }
+  }
+
   claim every ticket: Ticket { holders(visitors, ticket) == holders(old visitors, ticket) }
   claim if have_room(old visitors) { have_room(visitors) }
   claim every at in 0..visitors.size { took_a_turn(layout, (old visitors)[at], visitors[at]) }
@@ -104,6 +117,10 @@ fn walk_in_order(layout: Pen, edit visitors: [Visitor]) {
   for at in 0..visitors.size {
     invariant if have_room(old visitors) { have_room(visitors) }
     invariant every left in at..visitors.size { visitors[left] == (old visitors)[left] }
+    invariant every done in 0..at { took_a_turn(layout, (old visitors)[done], visitors[done]) }
+    invariant every done in 0..at {
+      if visitors[done].is_standing { is_held_up(layout, visitors[..at], visitors[done]) }
+    }
 
     steps = layout.steps_from(visitors[at].square)
     match steps.find_where(square => not is_taken(visitors, square)) {
