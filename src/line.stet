@@ -1,7 +1,7 @@
 // The visitors in the pen, how they move, and which rope changes they allow.
 import ./boarding { Ticket }
 import ./pen { Pen, Rope, Square, entrance, gate }
-import ./turn { is_held_up, steps_left, took_a_turn }
+import ./turn { is_held_up, noted_passers, steps_left, took_a_turn }
 import ./visitor { Visitor }
 
 // Why a rope change was refused. `visitors` has the squares of those who'd be sealed in.
@@ -74,7 +74,9 @@ pub fn Line.take_from_gate(edit self) -> Visitor? {
 pub fn Line.advance(edit self) {
   claim identical(@pen, old @pen) and @visitors.size == (old @visitors).size
   claim every was in old @visitors {
-    any now in @visitors { took_a_turn(@pen, was, now) }
+    any now in @visitors {
+      took_a_turn(@pen, was, now) and noted_passers(@pen, @visitors, was, now)
+    }
   }
 
   claim every ticket: Ticket { holders(@visitors, ticket) == holders(old @visitors, ticket) }
@@ -137,13 +139,35 @@ fn notice_overtaking(layout: Pen, edit visitors: [Visitor]) {
     visitors[at] == Visitor { ..(old visitors)[at], overtaken_by: visitors[at].overtaken_by }
   }
 
+  claim every at in 0..visitors.size {
+    noted_passers(layout, visitors, (old visitors)[at], visitors[at])
+  }
+
   places = visitors.map(visitor => (visitor.ticket, distance(layout, visitor)))
-  for edit visitor in visitors {
-    own_distance = distance(layout, visitor)
-    for (ticket, their_distance) in places {
-      if ticket > visitor.ticket and their_distance < own_distance {
-        visitor.overtaken_by.push_unique(ticket)
-      }
+  for at, edit visitor in visitors {
+    invariant every done in 0..at {
+      noted_passers(layout, old visitors, (old visitors)[done], visitors[done])
+    }
+
+    note_passers(edit visitor, distance(layout, visitor), places)
+  }
+}
+
+// `places` has each visitor's ticket and distance.
+fn note_passers(edit visitor: Visitor, own_distance: Size, places: [(Ticket, Size)]) {
+  claim visitor == Visitor { ..old visitor, overtaken_by: visitor.overtaken_by }
+  claim (old visitor.overtaken_by).is_prefix_of(visitor.overtaken_by)
+  claim every ticket: Ticket {
+    is_new = ticket > visitor.ticket
+      and not (old visitor.overtaken_by).has(ticket)
+      and any place in places { place.0 == ticket and place.1 < own_distance }
+    visitor.overtaken_by.count_of(ticket)
+      == (old visitor.overtaken_by).count_of(ticket) + Int(is_new)
+  }
+
+  for (ticket, their_distance) in places {
+    if ticket > visitor.ticket and their_distance < own_distance {
+      visitor.overtaken_by.push_unique(ticket)
     }
   }
 }

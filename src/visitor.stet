@@ -34,7 +34,12 @@ pub fn Visitor.stand(edit self) {
 
 pub fn Visitor.fume(self) -> Int { @minutes_stood + fume_per_overtaker * @overtaken_by.size }
 
-pub fn Visitor.mood(self) -> Mood { mood_at(@fume()) }
+pub fn Visitor.mood(self) -> Mood {
+  spec minutes = @minutes_stood + 8 * @overtaken_by.size
+  claim result.points == 3 - Int(minutes >= 8) - Int(minutes >= 20) - Int(minutes >= 40)
+
+  mood_at(@fume())
+}
 
 table mood_at(fume: Int) -> Mood {
   0..=7   => :happy
