@@ -1,9 +1,12 @@
 // One day at the ride, a minute at a time: who boards, who walks and who spills.
+part minute
+
 import ./boarding { Boarding, Ticket }
 import ./line { Line, holders }
-import ./pen { Rope }
+import ./pen { Pen, Rope, entrance, gate }
 import ./timetable { Timetable, closing_time }
-import ./visitor { Mood }
+import ./turn { had_a_turn }
+import ./visitor { Mood, Visitor }
 
 // A switchback adds ten steps, so one that's hooked behind a trainload of six holds the rest back
 // by exactly one train. Keep that in mind when changing these or the size of the pen.
@@ -40,13 +43,27 @@ pub fn Day.new(take schedule: Timetable) -> Day {
 
 pub fn Day.is_closed(self) -> Bool { @minute >= closing_time }
 
-pub fn Day.toggle(edit self, rope: Rope) { @line.toggle(rope) }
+pub fn Day.toggle(edit self, rope: Rope) {
+  spec wanted = (old @line.pen).toggled(rope)
+  claim succeeds == allows(old self, wanted)
+  claim is_rehooked(old self, self, wanted)
+
+  @line.toggle(rope)
+}
 
 pub fn Day.pass_minute(edit self) {
+  claim is_next_minute(old self, self)
+
   if @is_closed() { return }
   @board()
   @line.advance()
+  spec moved = @line.visitors
+  prove identical(@line.pen, old @line.pen)
+  prove walked(old self, moved)
+  proof all_are_stayers(moved, @arrivals)
   if @timetable.has_arrival(@minute) { @arrive() }
+  prove stayers(old self, self) == moved
+  prove arrived(old self, self)
   @minute += 1
   if @minute % minutes_between_trains == 0 or @is_closed() {
     @departed.push(replace(edit @loading, []))
@@ -68,6 +85,13 @@ pub fn Day.waits_ahead(self) -> Map<Ticket, Int> {
 }
 
 fn Day.board(edit self) {
+  claim every each in old @line.visitors { boards(old self, each) or @line.visitors.has(each) }
+  claim match next_rider(old self) {
+    some(next) => @boarding.order == old @boarding.order + [next.ticket]
+      and @loading == old @loading + [next.mood()]
+    none => identical(self, old self)
+  }
+
   if @loading.size == seats { return }
   rider = @line.take_from_gate() else return
   @boarding.record(rider.ticket)

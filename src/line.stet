@@ -1,7 +1,7 @@
 // The visitors in the pen, how they move, and which rope changes they allow.
 import ./boarding { Ticket }
 import ./pen { Pen, Rope, Square, entrance, gate }
-import ./turn { is_held_up, noted_passers, steps_left, took_a_turn }
+import ./turn { had_a_turn, is_held_up, noted_passers, steps_left, stepped_or_stood }
 import ./visitor { Visitor }
 
 // Why a rope change was refused. `visitors` has the squares of those who'd be sealed in.
@@ -73,16 +73,8 @@ pub fn Line.take_from_gate(edit self) -> Visitor? {
 // Has everyone take a step or stand still.
 pub fn Line.advance(edit self) {
   claim identical(@pen, old @pen) and @visitors.size == (old @visitors).size
-  claim every was in old @visitors {
-    any now in @visitors {
-      took_a_turn(@pen, was, now) and noted_passers(@pen, @visitors, was, now)
-    }
-  }
-
+  claim every was in old @visitors { had_a_turn(@pen, was, @visitors) }
   claim every ticket: Ticket { holders(@visitors, ticket) == holders(old @visitors, ticket) }
-  claim every each in @visitors {
-    if each.is_standing { is_held_up(@pen, @visitors, each) }
-  }
 
   // The front moves first, so that a packed line moves as one. Of two who want the same square, the
   // earlier arrival gets it.
@@ -114,12 +106,15 @@ fn walk_in_order(layout: Pen, edit visitors: [Visitor]) {
 
   claim every ticket: Ticket { holders(visitors, ticket) == holders(old visitors, ticket) }
   claim if have_room(old visitors) { have_room(visitors) }
-  claim every at in 0..visitors.size { took_a_turn(layout, (old visitors)[at], visitors[at]) }
+  claim every at in 0..visitors.size { stepped_or_stood(layout, (old visitors)[at], visitors[at]) }
 
   for at in 0..visitors.size {
     invariant if have_room(old visitors) { have_room(visitors) }
     invariant every left in at..visitors.size { visitors[left] == (old visitors)[left] }
-    invariant every done in 0..at { took_a_turn(layout, (old visitors)[done], visitors[done]) }
+    invariant every done in 0..at {
+      stepped_or_stood(layout, (old visitors)[done], visitors[done])
+    }
+
     invariant every done in 0..at {
       if visitors[done].is_standing { is_held_up(layout, visitors[..at], visitors[done]) }
     }

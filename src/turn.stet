@@ -6,7 +6,7 @@ import ./visitor { Visitor }
 pub spec fn steps_left(layout: Pen, who: Visitor) -> Int { layout.distances.get(who.square) else 0 }
 
 // In one minute, a visitor either takes a step along a shortest way, or stands and minds it.
-pub spec fn took_a_turn(layout: Pen, was: Visitor, now: Visitor) -> Bool {
+pub spec fn stepped_or_stood(layout: Pen, was: Visitor, now: Visitor) -> Bool {
   now.ticket == was.ticket
     and if now.is_standing {
       now.square == was.square and now.minutes_stood == was.minutes_stood + 1
@@ -42,6 +42,17 @@ pub spec fn noted_passers(layout: Pen, visitors: [Visitor], was: Visitor, now: V
   }
 }
 
+// The visitor is among those who have moved, and the minute did just what it should to them.
+pub spec fn had_a_turn(layout: Pen, was: Visitor, moved: [Visitor]) -> Bool {
+  opaque
+
+  any now in moved {
+    stepped_or_stood(layout, was, now)
+      and noted_passers(layout, moved, was, now)
+      and (not now.is_standing or is_held_up(layout, moved, now))
+  }
+}
+
 // Walking never upsets anyone. Standing still and being overtaken always do, and nobody calms down.
 pub proof fn only_standing_and_cutting_upset(
   layout: Pen,
@@ -49,7 +60,7 @@ pub proof fn only_standing_and_cutting_upset(
   was: Visitor,
   now: Visitor,
 ) {
-  require took_a_turn(layout, was, now), noted_passers(layout, visitors, was, now)
+  require stepped_or_stood(layout, was, now), noted_passers(layout, visitors, was, now)
   claim (now.fume() > was.fume())
     == (now.is_standing or any ticket: Ticket {
       is_passed_by(layout, visitors, now, ticket) and not was.overtaken_by.has(ticket)
