@@ -2,7 +2,7 @@
 part minute
 
 import ./boarding { Boarding, Ticket }
-import ./line { Line, holders }
+import ./line { Line, holders, all_resent }
 import ./pen { Pen, Rope, entrance, gate }
 import ./timetable { Timetable, closing_time }
 import ./turn { had_a_turn }
@@ -33,6 +33,8 @@ pub type Day {
   claim every ticket: Ticket {
     @boarding.order.count_of(ticket) + holders(@line.visitors, ticket) <= Int(ticket < @arrivals)
   }
+  // Nobody gets on the ride ahead of an earlier arrival without upsetting them.
+  claim every rider in @boarding.order { all_resent(@line.visitors, rider) }
   // Every rider has a seat on a train, and no train has more riders than seats.
   claim @boarding.order.size == @loading.size + @departed.sum(train => train.size)
   claim @loading.size <= seats and every train in @departed { train.size <= seats }

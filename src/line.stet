@@ -1,7 +1,7 @@
 // The visitors in the pen, how they move, and which rope changes they allow.
 import ./boarding { Ticket }
 import ./pen { Pen, Rope, Square, entrance, gate }
-import ./turn { had_a_turn, is_held_up, noted_passers, steps_left, stepped_or_stood }
+import ./turn { had_a_turn, is_held_up, is_passed_by, noted_passers, steps_left, stepped_or_stood }
 import ./visitor { Visitor }
 
 // Why a rope change was refused. `visitors` has the squares of those who'd be sealed in.
@@ -13,6 +13,14 @@ pub type Line { pub readonly pen: Pen, pub readonly visitors: List<Visitor> }
   claim @pen.has_way_from(entrance)
   claim have_room(@visitors)
   claim every ticket: Ticket { holders(@visitors, ticket) <= 1 }
+  claim every each in @visitors {
+    if each.square == gate { all_resent(@visitors, each.ticket) }
+  }
+
+// All who arrived before the holder of this ticket count themselves overtaken by them.
+pub spec fn all_resent(visitors: [Visitor], ticket: Ticket) -> Bool {
+  every each in visitors { each.ticket >= ticket or each.overtaken_by.has(ticket) }
+}
 
 pub spec fn holders(visitors: [Visitor], ticket: Ticket) -> Int {
   visitors.count(each => each.ticket == ticket)
@@ -75,6 +83,9 @@ pub fn Line.advance(edit self) {
   claim identical(@pen, old @pen) and @visitors.size == (old @visitors).size
   claim every was in old @visitors { had_a_turn(@pen, was, @visitors) }
   claim every ticket: Ticket { holders(@visitors, ticket) == holders(old @visitors, ticket) }
+  claim every ticket: Ticket {
+    if all_resent(old @visitors, ticket) { all_resent(@visitors, ticket) }
+  }
 
   // The front moves first, so that a packed line moves as one. Of two who want the same square, the
   // earlier arrival gets it.
@@ -82,11 +93,32 @@ pub fn Line.advance(edit self) {
   proof tickets_differ(@visitors)
   walk_in_order(@pen, edit @visitors)
   notice_overtaking(@pen, edit @visitors)
+  prove every each in @visitors {
+    every ticket: Ticket {
+      if is_passed_by(@pen, @visitors, each, ticket) { each.overtaken_by.has(ticket) }
+    }
+  }
+
+  proof gate_is_ahead(@pen, @visitors)
 }
 
 proof fn tickets_differ(visitors: [Visitor]) {
   require every ticket: Ticket { holders(visitors, ticket) <= 1 }
   claim visitors.all_distinct(each => each.ticket)
+}
+
+// Whoever is at the gate has passed all the earlier arrivals.
+proof fn gate_is_ahead(layout: Pen, visitors: [Visitor]) {
+  require have_room(visitors), every each in visitors { layout.has_way_from(each.square) }
+  claim every first in visitors {
+    every other in visitors {
+      if first.square == gate and other.ticket < first.ticket {
+        is_passed_by(layout, visitors, other, first.ticket)
+      }
+    }
+  }
+
+  prove visitors.all_distinct(each => each.square)
 }
 
 spec fn is_front_first(layout: Pen, visitors: [Visitor]) -> Bool {
