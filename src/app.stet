@@ -1,7 +1,7 @@
 // The game as the player has it: the day, the attendant and what the last key did. This module
 // knows nothing about the screen.
 import ./boarding { Ticket }
-import ./day { Day }
+import ./day { Day, allows, is_next_minute, is_rehooked }
 import ./line { Refusal }
 import ./pen { Direction }
 import ./post { Post }
@@ -19,21 +19,31 @@ const long_wait = 5
 
 pub type Notice = fence | refused(Refusal)
 
-pub data App {
-  seed: Seed,
-  today: Day,
-  attendant: Post = Post { column: 1, row: 1 },
-  is_paused: Bool = false,
-  is_fast: Bool = false,
+pub type App {
+  pub readonly seed: Seed,
+  pub readonly today: Day,
+  pub readonly attendant: Post = Post { column: 1, row: 1 },
+  pub is_paused: Bool = false,
+  pub is_fast: Bool = false,
   // Frames since the day began.
-  frame: Size = 0,
-  notice: Notice? = none,
+  pub readonly frame: Size = 0,
+  pub readonly notice: Notice? = none,
   notice_ends: Size = 0,
   // Those who have a long stand ahead of them, unless the ropes change.
-  will_stand: List<Ticket> = [],
+  pub readonly will_stand: List<Ticket>,
 }
+  // The forecast is never out of date.
+  claim @will_stand == forecast(@today)
+  // Only the ropes and the clock change the day.
+  claim every method except [toggle_rope, pass_frame] { identical(@today, old @today) }
+  claim every method except [pass_frame] { @frame == old @frame }
 
-pub fn App.new(seed: Seed) -> App { App { seed, today: Day.new(Timetable.for_seed(seed)) } }
+pub fn App.new(seed: Seed) -> App { App.with_timetable(seed, Timetable.for_seed(seed)) }
+
+pub fn App.with_timetable(seed: Seed, take schedule: Timetable) -> App {
+  today = Day.new(schedule)
+  App { seed, will_stand: forecast(today), today }
+}
 
 pub fn App.next_day(self) -> App { App.new((@seed + 1) % seed_count) }
 
@@ -43,18 +53,34 @@ pub fn App.run(edit self, direction: Direction) {
 }
 
 pub fn App.toggle_rope(edit self, direction: Direction) {
+  claim match (old @attendant).rope(direction) {
+    some(reached) => {
+      wanted = (old @today.line.pen).toggled(reached)
+      is_rehooked(old @today, @today, wanted)
+        and if allows(old @today, wanted) { @notice is none } else { @notice is some(:refused(_)) }
+    }
+    none => identical(@today, old @today) and @notice is some(:fence)
+  }
+
   rope = @attendant.rope(direction) else return @show(:fence)
   @today.toggle(rope) catch refusal { return @show(:refused(refusal)) }
   @notice = none
-  @forecast()
+  @will_stand = forecast(@today)
 }
 
 pub fn App.pass_frame(edit self) {
+  claim @frame == old @frame + 1
+  claim if @frame % frames_per_minute == 0 {
+    is_next_minute(old @today, @today)
+  } else {
+    identical(@today, old @today)
+  }
+
   @frame += 1
   if @frame >= @notice_ends { @notice = none }
   if @frame % frames_per_minute == 0 {
     @today.pass_minute()
-    @forecast()
+    @will_stand = forecast(@today)
   }
 }
 
@@ -63,7 +89,6 @@ fn App.show(edit self, take notice: Notice) {
   @notice_ends = @frame + notice_frames
 }
 
-fn App.forecast(edit self) {
-  waits = @today.waits_ahead()
-  @will_stand = waits.filter_map((ticket, wait) => if wait >= long_wait { ticket } else { none })
+fn forecast(today: Day) -> List<Ticket> {
+  today.waits_ahead().filter_map((ticket, wait) => if wait >= long_wait { ticket } else { none })
 }

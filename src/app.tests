@@ -102,7 +102,7 @@ test "a stand of five minutes is starred, and one of four isn't" {
   // Six fill the train that leaves at minute 32. One who comes at 16 is at the gate by 28.
   (comes, wait, is_starred) = each((15, 5, true), (16, 4, false))
   schedule = Timetable { buses: [Bus { arrives: 4, passengers: 6 }], strollers: [comes] }
-  var both = SideBySide.new(App { seed: 1, today: Day.new(schedule) })
+  var both = SideBySide.new(App.with_timetable(1, schedule))
   for _ in 0..20 { both.pass_minute() }
   expect both.game.will_stand.has(6) == is_starred
   for _ in 0..20 { both.pass_minute() }

@@ -9,7 +9,7 @@ test clock {
 }
 
 fn game_with_bus(passengers: Int) -> App {
-  App { seed: 1, today: Day.new(Timetable { buses: [Bus { arrives: 4, passengers }] }) }
+  App.with_timetable(1, Timetable { buses: [Bus { arrives: 4, passengers }] })
 }
 
 fn App.run_until(edit self, minute: Int) {

@@ -2,8 +2,7 @@ import ./timetable { Bus, Timetable }
 
 // The game at this minute of a day with one bus of 40, which arrives at minute 20.
 fn game_at(minute: Int) -> App {
-  today = Day.new(Timetable { buses: [Bus { arrives: 20, passengers: 40 }] })
-  var game = App { seed: 1, today }
+  var game = App.with_timetable(1, Timetable { buses: [Bus { arrives: 20, passengers: 40 }] })
   while game.today.minute < minute { game.pass_frame() }
   game
 }

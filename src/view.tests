@@ -1,6 +1,5 @@
 // A Session runs the view with no terminal.
 import ./app { Seed }
-import ./day { Day }
 import ./timetable { Bus, Timetable }
 import ./post
 
@@ -13,8 +12,8 @@ type Player { game: App, session: ui.Session }
 
 // A player whose day has one bus, which arrives four minutes after opening.
 fn Player.new(passengers: Int) -> Player {
-  today = Day.new(Timetable { buses: [Bus { arrives: 4, passengers }] })
-  var player = Player { game: App { seed: 1, today }, session: ui.Session.new((80, 24)) }
+  game = App.with_timetable(1, Timetable { buses: [Bus { arrives: 4, passengers }] })
+  var player = Player { game, session: ui.Session.new((80, 24)) }
   _ = player.screen()
   player
 }
