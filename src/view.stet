@@ -32,6 +32,10 @@ table rope_key(direction: Direction) -> Char {
 // This runs again after every key or timer, so change the state only inside a handler, such as
 // `if ui.is_pressed(…)` or `if ui.every(…)`.
 pub fn show(edit game: App) {
+  claim App.pass_frame.calls.size <= 1
+  claim before App.pass_frame(now) { not now.is_paused }
+  claim before App.toggle_rope(now, _) { not now.is_paused and not now.today.is_closed() }
+
   ui.with_size((columns, rows) => {
     if columns < screen_width or rows < screen_height { return ask_for_room() }
     ui.canvas((edit frame) => {
@@ -65,15 +69,16 @@ fn pause(edit game: App) {
 }
 
 fn play(edit game: App) {
-  period = if game.is_fast { fast_frame_time } else { frame_time }
-  if ui.every("frame", period) { game.pass_frame() }
-  if ui.is_pressed(:char(' ')) { game.is_paused = true }
-  if is_typed('f') { game.is_fast = not game.is_fast }
+  // The ropes come first, since what follows may close the day or pause it.
   for direction in Direction.all {
     if ui.is_pressed(run_key(direction)) { game.run(direction) }
     if is_typed(rope_key(direction)) { game.toggle_rope(direction) }
   }
 
+  period = if game.is_fast { fast_frame_time } else { frame_time }
+  if ui.every("frame", period) { game.pass_frame() }
+  if ui.is_pressed(:char(' ')) { game.is_paused = true }
+  if is_typed('f') { game.is_fast = not game.is_fast }
   if is_typed('q') { ui.quit() }
 }
 

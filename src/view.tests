@@ -46,6 +46,18 @@ test "w hooks the rope above the attendant, which turns the way down a switchbac
   expect player.way() == 11
 }
 
+test "each of w, a, s and d changes the rope on its own side of the post" {
+  (key, rope) = each(
+    ("w", pen.Rope.right_of(pen.Square { column: 2, row: 1 })),
+    ("a", :below(pen.Square { column: 2, row: 1 })),
+    ("s", :right_of(pen.Square { column: 2, row: 2 })),
+    ("d", :below(pen.Square { column: 3, row: 1 })),
+  )
+  var player = Player.new(0)
+  player.press("{right}{right}{down}{key}")
+  expect player.game.today.line.pen == pen.Pen.at_opening().toggled(rope)
+}
+
 test "the attendant stops at the fence, which can't be unhooked" {
   var player = Player.new(0)
   player.press("{left}{left}{left}{up}{up}{down}s")
@@ -93,6 +105,14 @@ test "the report comes at closing time, and stays until a day is chosen" {
   expect player.game == App.new(Seed(seed)) and not player.screen().contains("Closing time")
 }
 
+test "a rope key that comes with the day's last frame changes nothing after closing" {
+  var player = Player.new(0)
+  while player.game.frame < 600 * app.frames_per_minute - 1 { player.game.pass_frame() }
+  player.session.advance(frame_time)
+  player.press("w")
+  expect player.game.today.is_closed() and player.way() == 11
+}
+
 test "the day after the last is the first" { expect App.new(999_999).next_day().seed == 0 }
 
 test "space stops the clock and the ropes, and shows the instructions" {
@@ -106,6 +126,16 @@ test "space stops the clock and the ropes, and shows the instructions" {
   player.press(" ")
   player.wait(1)
   expect player.game.today.minute == 3
+}
+
+test "keys neither hurry the clock nor hold it up" {
+  var player = Player.new(0)
+  for _ in 0..120 {
+    player.session.advance(30ms)
+    player.press("w{down}{up}")
+  }
+
+  expect player.game.frame == 40 and player.game.today.minute == 10
 }
 
 test "f speeds the clock up" {
