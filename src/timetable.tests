@@ -17,3 +17,25 @@ test "a seed gives the same day each time, and another seed gives another" {
   expect Timetable.for_seed(7) == Timetable.for_seed(7)
   expect Timetable.for_seed(7) != Timetable.for_seed(8)
 }
+
+test "the smallest bus is first and the largest last" (seed: Int) {
+  sizes = Timetable.for_seed(seed).buses.map(bus => bus.passengers)
+  expect 10 <= sizes[0] <= 14 and 40 <= sizes[5] <= 44
+  expect sizes[1..5].all(size => sizes[0] < size < sizes[5])
+}
+
+test "the buses between them come in every order" {
+  // Their sizes are 18, 24, 30 and 36, give or take two.
+  orders = List.filled_by(300, seed => {
+    Timetable.for_seed(seed).buses[1..5].map(bus => (bus.passengers + 2) / 6)
+  })
+
+  expect Set.of(orders).size == 24
+}
+
+test "strollers come from opening until the last bus" (seed: Int) {
+  timetable = Timetable.for_seed(seed)
+  expect timetable.strollers.first() == 0
+  expect timetable.strollers.max() is some(last)
+    and timetable.buses[4].leaves() <= last < timetable.buses[5].arrives
+}
