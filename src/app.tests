@@ -1,8 +1,11 @@
 // Plays the game beside the plain park in model.tests, and compares them after every move.
 import random
+import ./dashboard
 import ./model { Guest, Park }
 import ./pen { Column, Row, Square }
+import ./pen_view
 import ./post { PostColumn, PostRow }
+import ./report
 import ./score
 import ./timetable { Bus }
 import ./visitor { Mood, Visitor }
@@ -38,7 +41,70 @@ fn SideBySide.compare(self) {
   moods = today.departed.flat_map(train => train) + today.loading
   expect moods.map(mood => "{mood.name}") == @park.riders.map(rider => rider.mood())
   expect score.points(today) == @park.points()
-  expect @game.will_stand.map(ticket => Int(ticket)).sorted() == @park.starred()
+  starred = @park.starred()
+  expect @game.will_stand.map(ticket => Int(ticket)).sorted() == starred
+  check_tallies(dashboard.tallies(today).text(), @park)
+  check_drawing(pen_view.draw(@game).text(), @park, starred)
+}
+
+// Returns the number that follows a label at the start of a line.
+fn figure(text: Str, label: Str) -> Int? {
+  line = try text.lines().first_where(each => each.starts_with(label))
+  (try line.trim_prefix(label).words().first()).to_int()
+}
+
+fn check_tallies(text: Str, park: Park) {
+  expect figure(text, "Score") == park.points()
+  expect figure(text, "Riders") == park.riders.size
+  expect figure(text, "Spills") == park.spills
+  expect figure(text, "Grievances") == park.cutters().sum()
+  expect figure(text, "In line") == park.waiting.size
+}
+
+// Reads the ropes and the visitors back from the drawing, where a square is four cells by two.
+fn check_drawing(text: Str, park: Park, starred: [Int]) {
+  cells = text.lines().map(line => line.char_list())
+  for column in 0..12 {
+    for row in 0..6 {
+      square = Square { column, row }
+      expect (cells[2 * row + 1][4 * column + 4] == '┃') == park.ropes.has(:right_of(square))
+      expect (cells[2 * row + 2][4 * column + 2] == '━') == park.ropes.has(:below(square))
+    }
+  }
+
+  expect text.count(":") == park.waiting.size
+  for guest in park.waiting {
+    drawn = cells[2 * guest.square.row + 1][4 * guest.square.column + 1..]
+    expect "{drawn[0]}{drawn[1]}{drawn[2]}" == portrait(guest, starred)
+  }
+}
+
+fn portrait(guest: Guest, starred: [Int]) -> Text {
+  face = match guest.mood() {
+    "happy" => ":)"
+    "restless" => ":|"
+    "cross" => ":("
+    else => ":O"
+  }
+
+  if guest.is_standing { return "{face}!" }
+  if starred.has(guest.number) { return "{face}*" }
+  if guest.passed_by.is_empty() { "{face} " } else { "{face}#" }
+}
+
+fn check_report(text: Str, park: Park) {
+  cutters = park.cutters()
+  expect figure(text, "Riders served") == park.riders.size
+  expect figure(text, "Spills onto the midway") == park.spills
+  expect figure(text, "Still in line at closing") == park.waiting.size
+  expect figure(text, "Empty seats") == 6 * park.trains.size - park.riders.size
+  expect figure(text, "Grievances") == cutters.sum()
+  expect figure(text, "Score") == park.points()
+  match cutters.find_where(count => count > 0 and cutters.max() == count) {
+    some(worst) =>
+      expect text.contains("visitor {park.riders[worst].number + 1}, saw {cutters[worst]} later")
+    none => expect text.contains("Every rider boarded in turn.")
+  }
 }
 
 fn SideBySide.toggle_rope(edit self, at: Post, direction: Direction) {
@@ -46,10 +112,12 @@ fn SideBySide.toggle_rope(edit self, at: Post, direction: Direction) {
   @game.toggle_rope(direction)
   match at.rope(direction) {
     none => expect @game.notice is some(:fence)
-    some(rope) => if @park.toggle(rope) {
-      expect @game.notice is none
-    } else {
-      expect @game.notice is some(:refused(_))
+    some(rope) => match @park.toggle(rope) {
+      none => expect @game.notice is none
+      some([]) => expect @game.notice is some(:refused(:entrance))
+      some(sealed_in) => expect @game.notice is some(:refused(:visitors(squares)))
+        and squares.size == sealed_in.size
+        and sealed_in.all(guest => squares.has(guest.square))
     }
   }
 
@@ -76,6 +144,7 @@ fn play_at_random(seed: Seed, pace: Int) -> Day {
   }
 
   expect both.game.today.is_closed()
+  check_report(report.lines(both.game.today).join("\n"), both.park)
   both.game.today
 }
 

@@ -38,14 +38,15 @@ pub fn Guest.mood(self) -> Text {
   ["happy", "restless", "cross", "fuming"][[8, 20, 40].count(limit => fume >= limit)]
 }
 
-// Returns false if the change is refused.
-pub fn Park.toggle(edit self, rope: Rope) -> Bool {
+// Returns those who'd be sealed in if the change is refused, who may be nobody. Otherwise none.
+pub fn Park.toggle(edit self, rope: Rope) -> List<Guest>? {
   var wanted = copy @ropes
   if wanted.has(rope) { wanted.retain(other => other != rope) } else { wanted.add(rope) }
   ways = plain_distances(wanted)
-  if not ways.has(way_in) or @waiting.any(guest => not ways.has(guest.square)) { return false }
+  sealed_in = @waiting.filter(guest => not ways.has(guest.square))
+  if not ways.has(way_in) or not sealed_in.is_empty() { return sealed_in }
   @ropes = wanted
-  true
+  none
 }
 
 pub fn Park.pass_minute(edit self) { @pass_minute_on(Routes.new(@ropes)) }
@@ -116,12 +117,15 @@ pub fn Park.starred(self) -> List<Int> {
   @waiting.filter(guest => stood[guest.number] - guest.stood >= 5).map(guest => guest.number)
 }
 
+// For each rider, how many later arrivals boarded first.
+pub fn Park.cutters(self) -> List<Int> {
+  List.filled_by(
+    @riders.size,
+    at => Int(@riders[..at].count(other => other.number > @riders[at].number)),
+  )
+}
+
 pub fn Park.points(self) -> Int {
   worth = Map<Text, Int>.of_pairs([("happy", 3), ("restless", 2), ("cross", 1), ("fuming", 0)])
-  var points = -2 * @spills
-  for at, rider in @riders {
-    points += worth[rider.mood()] - @riders[at..].count(later => later.number < rider.number)
-  }
-
-  points
+  @riders.sum(rider => worth[rider.mood()]) - 2 * @spills - @cutters().sum()
 }
