@@ -40,6 +40,9 @@ pub type Day {
   claim @loading.size <= seats and every train in @departed { train.size <= seats }
 
 pub fn Day.new(take schedule: Timetable) -> Day {
+  claim result.minute == 0 and result.arrivals == 0 and result.departed.is_empty()
+  claim result.timetable == old schedule
+
   Day { timetable: schedule, line: Line.new(), boarding: Boarding.new() }
 }
 
