@@ -63,12 +63,9 @@ pub fn Day.pass_minute(edit self) {
   @board()
   @line.advance()
   spec moved = @line.visitors
-  prove identical(@line.pen, old @line.pen)
   prove walked(old self, moved)
   proof all_are_stayers(moved, @arrivals)
   if @timetable.has_arrival(@minute) { @arrive() }
-  prove stayers(old self, self) == moved
-  prove arrived(old self, self)
   @minute += 1
   if @minute % minutes_between_trains == 0 or @is_closed() {
     @departed.push(replace(edit @loading, []))

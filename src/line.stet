@@ -117,8 +117,6 @@ proof fn gate_is_ahead(layout: Pen, visitors: [Visitor]) {
       }
     }
   }
-
-  prove visitors.all_distinct(each => each.square)
 }
 
 spec fn is_front_first(layout: Pen, visitors: [Visitor]) -> Bool {

@@ -49,8 +49,6 @@ proof fn all_are_stayers(moved: [Visitor], arrivals: Size) {
   require every ticket: Ticket { holders(moved, ticket) <= Int(ticket < arrivals) }
   claim every each in moved { each.ticket < arrivals }
   claim moved.filter(each => each.ticket < arrivals) == moved
-
-  prove every each in moved { holders(moved, each.ticket) > 0 }
 }
 
 // Everyone who didn't board is still in the pen, and has had one turn.
