@@ -28,11 +28,13 @@
 - One visitor boards in a minute at most, from the top right square.
 - Of two visitors who want the same square, the earlier arrival gets it. Among equally short steps, a
   visitor takes the first that's free of right, up, down and left.
-- A visitor is overtaken when a later arrival is fewer steps from the ride. Each such person counts
-  once, as eight minutes of standing. This affects the mood, and only boarding makes a grievance.
+- A visitor is overtaken when a later arrival is fewer steps from the ride. That's judged once a minute,
+  after the line has moved and before anyone new comes in. Each such person counts once, as eight
+  minutes of standing. This affects the mood, and only boarding makes a grievance.
 - A visitor is restless after 8 minutes of standing, cross after 20 and fuming after 40. Nobody calms
   down, and nobody leaves the line.
 - `*` marks those who'd stand five minutes or more if no rope changed and nobody else came.
+- A visitor shows one mark at most: `!` before `*`, and `*` before `#`.
 - The five stars take 35, 55, 70, 82 and 92 percent of a perfect score, which is 3 for each who came.
 - The attendant ducks under ropes and is in nobody's way. There's no limit on ropes, and the fence
   can't be unhooked.

@@ -37,20 +37,42 @@ been overtaken. Riders score by their mood: `:)` 3, `:|` 2, `:(` 1 and `:O` 0. A
 costs 2, and a grievance costs 1.
 
 ## What's proved
-- No visitor is ever sealed in, and the entrance always has a way to the ride. A rope change is refused
-  just when it would break that, and then it changes nothing.
-- When the line moves, each visitor either stands or takes one step along a shortest open way, never
-  through a rope. Only standing adds to the time that they've stood. Two never share a square.
-- The grievances are exactly the pairs in the boarding record that are out of order, and the worst case
-  is the rider in it who was passed by the most. That the record has the right people is only tested.
-- The number who came equals the riders, plus the spills, plus those in the pen. No train has more
-  riders than seats.
+- **Ropes.** No visitor is ever sealed in, and the entrance always has a way to the ride. A rope change
+  is refused just when it would break that, and then the day stays as it was. Otherwise just the one
+  rope on that side of the attendant's post changes. No rope changes during a pause or after closing.
+- **Walking.** In each minute, everyone who doesn't board either stands or takes one step along a
+  shortest open way, never through a rope. They stand only if each such step is taken, by someone who's
+  standing too or who arrived earlier. Two never share a square.
+- **Moods.** A visitor gets more upset in just those minutes in which they stand, or are overtaken by
+  someone new. Their mood turns at the limits in NOTES.md, and never improves. Nobody boards ahead of an
+  earlier arrival in the pen without upsetting them.
+- **Arriving.** Each newcomer gets the next ticket, and spills just when the entrance is taken once the
+  line has moved. Whether someone is due in that minute is up to the timetable, which is only tested.
+- **Boarding.** The visitor at the gate boards just when there's a seat, and nobody else does. The record
+  gets that visitor's ticket, and the train their mood. Trains take six at most, and leave every 16
+  minutes and at closing time.
+- **The head count.** Nobody leaves the pen except by boarding. No ticket is in the record twice, in the
+  pen twice, or in both. The number who came equals the riders, plus the spills, plus those in the pen.
+- **Grievances** are exactly the pairs of riders who boarded in the opposite order from their arrival,
+  and the worst case is a rider who was passed by the most.
+- **The clock.** Just one minute passes every few frames until closing time, and none during a pause.
+  Nothing but the clock and the ropes changes a day, and the forecast behind `*` is never out of date.
+  What that forecast says is only tested.
+
+src/minute.stet and src/turn.stet say exactly what a minute does. The proofs stop at the game's state:
+they don't cover how it's drawn, scored or reported, which key does what, when a frame is due, or when
+a new day is started.
 
 ## What's only tested
-- That nobody stands while they have a free step or seat, who counts as overtaken, and moods. Days of
-  random rope changes check the first two against a plain model.
-- The timetable, the forecast behind `*`, the score, the report, the keys and the screen.
+- Whole days of random rope changes are played beside a plain model, src/model.tests. After every move
+  they compare who's marked `*`, which of two equally short steps is taken, whom a refusal names, the
+  score, the tallies and the drawn ropes and visitors, and at closing time the report. They check the
+  proved rules of a day again too.
+- Examples cover the stars, on both sides of each threshold, a tie for the worst case, the timetable, the
+  keys, the speed of the clock and the rest of the screen. Colors aren't checked.
 - That it takes skill: on sample days, no fixed number of switchbacks earns more than two stars, and
   following the advice above earns five.
 
-Arithmetic and indexes that the compiler can't show to be safe are checked at run time.
+## What's checked at run time
+Arithmetic and indexes that the compiler can't show to be safe. The proofs are about calls that return,
+so they don't show that the game never panics or hangs.
