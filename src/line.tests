@@ -7,6 +7,7 @@ const first_switchback = Rope.right_of(entrance)
 // The pen as it opens, with visitors on these squares in the order they arrived.
 fn line_with(squares: [Square]) -> Line {
   require every square in squares { squares.count(other => other == square) == 1 }
+  require not squares.has(gate) or squares[0] == gate  // Nobody has been overtaken yet.
 
   visitors = List.filled_by(squares.size, ticket => Visitor { ticket, square: squares[ticket] })
   Line { pen: Pen.at_opening(), visitors }
