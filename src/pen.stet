@@ -108,7 +108,13 @@ pub fn Pen.toggled(self, rope: Rope) -> Pen {
   Pen.new(ropes)
 }
 
-pub fn Pen.has_way_from(self, square: Square) -> Bool { @distances.has(square) }
+pub fn Pen.has_way_from(self, square: Square) -> Bool {
+  claim if result {
+    @distances.has(square) and is_way(@ropes, shortest_way(self, square))
+  }
+
+  @distances.has(square)
+}
 
 // Returns the squares that begin a shortest way from this one to the gate.
 pub fn Pen.steps_from(self, square: Square) -> List<Square> {
@@ -215,6 +221,7 @@ pub spec fn is_way(ropes: Set<Rope>, way: [Square]) -> Bool {
 // A square from which there's a way has a distance, and no way from it is shorter than that.
 pub proof fn no_way_is_shorter(pen: Pen, way: [Square]) {
   require is_way(pen.ropes, way)
+  claim pen.has_way_from(way[0])
   claim pen.distances.has(way[0]) and pen.distances[way[0]] <= way.size - 1
 
   if way.size > 1 { no_way_is_shorter(pen, way[1..]) }
