@@ -101,6 +101,8 @@ fn Day.board(edit self) {
 }
 
 fn Day.arrive(edit self) {
+  // The new ticket is later than any in the pen.
+  proof all_are_stayers(@line.visitors, @arrivals)
   if not @line.admit(@arrivals) { @spills += 1 }
   @arrivals += 1
 }

@@ -90,9 +90,20 @@ pub fn Line.advance(edit self) {
   // The front moves first, so that a packed line moves as one. Of two who want the same square, the
   // earlier arrival gets it.
   @visitors.sort_by(visitor => (distance(@pen, visitor), visitor.ticket))
-  proof tickets_differ(@visitors)
+  spec lined_up = @visitors
+  proof tickets_differ(lined_up)
   walk_in_order(@pen, edit @visitors)
   notice_overtaking(@pen, edit @visitors)
+
+  // Since the sort, each visitor has kept their place in the list.
+  prove every at, now in @visitors {
+    stepped_or_stood(@pen, lined_up[at], now)
+      and noted_passers(@pen, @visitors, lined_up[at], now)
+      and (not now.is_standing or is_held_up(@pen, @visitors, now))
+  }
+
+  // So each is there to have had a turn.
+  prove every at in 0..lined_up.size { had_a_turn(@pen, lined_up[at], @visitors) }
   prove every each in @visitors {
     every ticket: Ticket {
       if is_passed_by(@pen, @visitors, each, ticket) { each.overtaken_by.has(ticket) }
