@@ -33,9 +33,22 @@ test "the buses between them come in every order" {
   expect Set.of(orders).size == 24
 }
 
-test "strollers come from opening until the last bus" (seed: Int) {
-  timetable = Timetable.for_seed(seed)
+fn check_strollers(timetable: Timetable) {
+  (gap_begins, gap_ends) = (timetable.buses[4].leaves(), timetable.buses[5].arrives)
   expect timetable.strollers.first() == 0
-  expect timetable.strollers.max() is some(last)
-    and timetable.buses[4].leaves() <= last < timetable.buses[5].arrives
+  expect timetable.strollers.max() is some(last) and last < gap_ends
+
+  // Strollers are up to 24 minutes apart, so a shorter gap between buses may have none.
+  expect gap_ends - gap_begins < 24 or timetable.strollers.any(minute => minute >= gap_begins)
+}
+
+test "strollers come from opening until the last bus" (seed: Int) {
+  check_strollers(Timetable.for_seed(seed))
+}
+
+test "a short gap before the last bus may have no stroller" {
+  timetable = Timetable.for_seed(-94)
+  expect (timetable.buses[4].leaves(), timetable.buses[5].arrives) == (406, 428)
+  expect timetable.strollers.max() == 370
+  check_strollers(timetable)
 }
