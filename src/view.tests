@@ -1,6 +1,6 @@
 // A Session runs the view with no terminal.
 import ./app { Seed }
-import ./timetable { Bus, Timetable }
+import ./timetable { Bus, Timetable, closing_time }
 import ./post
 
 const up = "\x1b[A"
@@ -12,7 +12,10 @@ type Player { game: App, session: ui.Session }
 
 // A player whose day has one bus, which arrives four minutes after opening.
 fn Player.new(passengers: Int) -> Player {
-  game = App.with_timetable(1, Timetable { buses: [Bus { arrives: 4, passengers }] })
+  Player.of(App.with_timetable(1, Timetable { buses: [Bus { arrives: 4, passengers }] }))
+}
+
+fn Player.of(take game: App) -> Player {
   var player = Player { game, session: ui.Session.new((80, 24)) }
   _ = player.screen()
   player
@@ -90,19 +93,30 @@ test "those who stand are marked, and frown" {
   expect player.screen().contains(":|!┊:|!│")
 }
 
-fn Player.skip_to_closing(edit self) {
-  while not @game.today.is_closed() { @game.pass_frame() }
+fn Player.skip_to(edit self, minute: Int) {
+  while @game.today.minute < minute { @game.pass_frame() }
   _ = @screen()
 }
 
 test "the report comes at closing time, and stays until a day is chosen" {
   var player = Player.new(8)
-  player.skip_to_closing()
+  player.skip_to(closing_time)
   player.press("wasd{up}{left} \r")
   expect player.screen().contains("Riders served                8 of 8") and player.way() == 11
   (key, seed) = each(("r", 1), ("n", 2))
   player.press(key)
   expect player.game == App.new(Seed(seed)) and not player.screen().contains("Closing time")
+}
+
+test "the worst case of cutting is shown whole, even for a long name late in the day" {
+  var player = Player.of(App.new(0))
+  for minute in [435, 450] {
+    player.skip_to(minute)
+    player.press("w")
+  }
+
+  player.skip_to(closing_time)
+  expect player.screen().contains("Quentin, visitor 155, saw 4 later arrivals board first.")
 }
 
 test "a rope key that comes with the day's last frame changes nothing after closing" {
