@@ -1,4 +1,5 @@
 // A Session runs the view with no terminal.
+import random
 import ./app { Seed }
 import ./timetable { Bus, Timetable, closing_time }
 import ./post
@@ -196,4 +197,36 @@ test "whatever is pressed, the attendant is on the screen and the entrance is op
 
     expect player.screen().count("@") == 1 and player.way() is not none
   }
+}
+
+// Runs to a post in the top two rows, where the visitors are, and tries one of its ropes.
+fn Player.try_any_rope(edit self, edit rng: random.Rng) {
+  (column, row) = (rng.below(13), rng.below(2))
+  while @game.attendant.column != column {
+    @game.run(if @game.attendant.column < column { :right } else { :left })
+  }
+
+  if @game.attendant.row != row {
+    @game.run(if row == 0 { :up } else { :down })
+  }
+
+  @press(["w", "a", "s", "d"][rng.below(4)])
+}
+
+fn Player.expect_whole(edit self, texts: [Text]) {
+  screen = @screen()
+  for text in texts { expect screen.contains(text) }
+}
+
+test "all that the game has to say fits on the smallest screen" (seed: Seed) {
+  set_time_limit(120s)
+  var player = Player.of(App.new(seed)), rng = random.new(seed)
+  for minute in 0..closing_time by 3 {
+    player.skip_to(minute)
+    player.try_any_rope(edit rng)
+    player.expect_whole([dashboard.header(player.game), dashboard.advice(player.game).0])
+  }
+
+  player.skip_to(closing_time)
+  player.expect_whole(report.lines(player.game.today))
 }
