@@ -84,7 +84,7 @@ fn play(edit game: App) {
 
 // No key that runs or hooks does anything here, so a player who's still busy can't dismiss it.
 fn closing_report(edit game: App) {
-  ui.dialog("report", "Closing time, day {game.seed}", width: :fixed(62), () => {
+  ui.dialog("report", "Closing time, day {game.seed}", width: :fit, () => {
     ui.column(padding: (2, 1), () => {
       for line in report.lines(game.today) { ui.label(line) }
     })
