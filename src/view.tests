@@ -94,6 +94,13 @@ test "those who stand are marked, and frown" {
   expect player.screen().contains(":|!┊:|!│")
 }
 
+test "once those who were starred are standing, the advice doesn't send the player after a star" {
+  var player = Player.new(8)
+  player.wait(24)
+  expect player.screen().contains(":)!┊:)!│") and not player.screen().contains("*")
+  expect player.screen().contains("Those marked !")
+}
+
 fn Player.skip_to(edit self, minute: Int) {
   while @game.today.minute < minute { @game.pass_frame() }
   _ = @screen()
