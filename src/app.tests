@@ -44,7 +44,9 @@ fn SideBySide.compare(self) {
   starred = @park.starred()
   expect @game.will_stand.map(ticket => Int(ticket)).sorted() == starred
   check_tallies(dashboard.tallies(today).text(), @park)
-  check_drawing(pen_view.draw(@game).text(), @park, starred)
+  drawing = pen_view.draw(@game).text()
+  check_drawing(drawing, @park, starred)
+  check_advice(dashboard.advice(@game).0, drawing)
 }
 
 // Returns the number that follows a label at the start of a line.
@@ -90,6 +92,14 @@ fn portrait(guest: Guest, starred: [Int]) -> Text {
   if guest.is_standing { return "{face}!" }
   if starred.has(guest.number) { return "{face}*" }
   if guest.passed_by.is_empty() { "{face} " } else { "{face}#" }
+}
+
+// The advice speaks only of marks that the player can see, and all is well only if there are none.
+fn check_advice(advice: Str, drawing: Str) {
+  for mark in ["!", "*", "#"] {
+    if advice.contains("marked {mark}") { expect drawing.contains(mark) }
+    if advice == "All is well." { expect not drawing.contains(mark) }
+  }
 }
 
 fn check_report(text: Str, park: Park) {
