@@ -34,7 +34,8 @@
 - A visitor is restless after 8 minutes of standing, cross after 20 and fuming after 40. Nobody calms
   down, and nobody leaves the line.
 - `*` marks those who'd stand five minutes or more if no rope changed and nobody else came.
-- A visitor shows one mark at most: `!` before `*`, and `*` before `#`.
+- A visitor shows one mark at most: `!` before `*`, and `*` before `#`. The line of advice names only
+  marks that are on the screen, and says that all is well only when there are none.
 - The five stars take 35, 55, 70, 82 and 92 percent of a perfect score, which is 3 for each who came.
 - The attendant ducks under ropes and is in nobody's way. There's no limit on ropes, and the fence
   can't be unhooked.

@@ -6,6 +6,7 @@ import ./line { Refusal }
 import ./pen { Direction }
 import ./post { Post }
 import ./timetable { Timetable }
+import ./visitor { Visitor }
 
 pub const seed_count = 1_000_000
 pub type Seed = Int where 0 <= it < seed_count
@@ -18,6 +19,9 @@ const notice_frames = 30
 const long_wait = 5
 
 pub type Notice = fence | refused(Refusal)
+
+// What's shown beside a visitor's face.
+pub type Mark = standing | will_stand | overtaken | plain
 
 pub type App {
   pub readonly seed: Seed,
@@ -82,6 +86,17 @@ pub fn App.pass_frame(edit self) {
     @today.pass_minute()
     @will_stand = forecast(@today)
   }
+}
+
+pub fn App.mark(self, who: Visitor) -> Mark {
+  mark_for(who.is_standing, @will_stand.has(who.ticket), not who.overtaken_by.is_empty())
+}
+
+table mark_for(is_standing: Bool, will_stand: Bool, was_overtaken: Bool) -> Mark {
+  true | _    | _    => :standing
+  _    | true | _    => :will_stand
+  _    | _    | true => :overtaken
+  _    | _    | _    => :plain
 }
 
 fn App.show(edit self, take notice: Notice) {

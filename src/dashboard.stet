@@ -57,13 +57,16 @@ fn walk_length(layout: Pen) -> Size {
 pub fn advice(game: App) -> (Text, Style) {
   if game.notice is some(notice) { return (describe(notice), Style { color: :red, bold: true }) }
   today = game.today
+  marks = today.line.visitors.map(each => game.mark(each))
   warning = Style { color: :yellow }
   if today.line.visitors.any(each => each.square == entrance and each.is_standing) {
     ("The entrance is jammed! Whoever comes now spills onto the midway.", Style { color: :red })
-  } else if not game.will_stand.is_empty() {
+  } else if marks.has(:will_stand) {
     ("Those marked * will have to stand. Hook a rope in front of the first of them.", warning)
-  } else if today.line.visitors.any(each => not each.overtaken_by.is_empty()) {
+  } else if marks.has(:overtaken) {
     ("Those marked # were overtaken. Let a switchback empty before you unhook it.", warning)
+  } else if marks.has(:standing) {
+    ("Those marked ! are standing still, which sours their mood.", warning)
   } else if is_running_light(today) and walk_length(today.line.pen) > pen.columns {
     ("The cars are leaving half empty. Unhook the switchbacks that nobody is in.", warning)
   } else {

@@ -1,6 +1,6 @@
 // Draws the pen: its ropes, the way through it, the visitors and the attendant.
 import extra/tui { Frame, Style }
-import ./app { App }
+import ./app { App, Mark }
 import ./pen { Direction, Pen, Square, columns, entrance, gate, rows }
 import ./post { Post }
 import ./visitor { Mood, Visitor }
@@ -92,24 +92,22 @@ fn arrow(from: Square, to: Square) -> Str {
   }
 }
 
-table mark_for(is_standing: Bool, will_stand: Bool, was_overtaken: Bool) -> Str {
-  true | _    | _    => "!"
-  _    | true | _    => "*"
-  _    | _    | true => "#"
-  _    | _    | _    => " "
+table symbol(mark: Mark) -> Str {
+  :standing   => "!"
+  :will_stand => "*"
+  :overtaken  => "#"
+  :plain      => " "
 }
 
 fn draw_visitor(edit frame: Frame, game: App, who: Visitor) {
-  will_stand = game.will_stand.has(who.ticket)
-  mark = mark_for(who.is_standing, will_stand, not who.overtaken_by.is_empty())
   blocked_a_change = game.notice is some(:refused(:visitors(squares))) and squares.has(who.square)
   style = if blocked_a_change {
     Style { color: :red, bold: true, reverse: true }
   } else {
-    Style { ..mood_style(who.mood()), reverse: will_stand }
+    Style { ..mood_style(who.mood()), reverse: game.will_stand.has(who.ticket) }
   }
 
-  put_in_square(edit frame, who.square, "{face(who.mood())}{mark}", style)
+  put_in_square(edit frame, who.square, "{face(who.mood())}{symbol(game.mark(who))}", style)
 }
 
 fn corner(square: Square) -> (Int, Int) {
