@@ -101,6 +101,13 @@ test "once those who were starred are standing, the advice doesn't send the play
   expect player.screen().contains("Those marked !")
 }
 
+test "a player who hooks a rope as advised isn't told at once to unhook it" {
+  var player = Player.of(App.new(42))
+  while not player.screen().contains("Hook a rope") { player.wait(1) }
+  player.press("w")
+  expect player.way() == 21 and player.screen().contains("All is well.")
+}
+
 fn Player.skip_to(edit self, minute: Int) {
   while @game.today.minute < minute { @game.pass_frame() }
   _ = @screen()
