@@ -46,7 +46,9 @@ fn SideBySide.compare(self) {
   check_tallies(dashboard.tallies(today).text(), @park)
   drawing = pen_view.draw(@game).text()
   check_drawing(drawing, @park, starred)
-  check_advice(dashboard.advice(@game).0, drawing)
+  advice = dashboard.advice(@game).0
+  check_advice(advice, drawing)
+  if advice.contains("Unhook the switchbacks") { check_unhooking(@park) }
 }
 
 // Returns the number that follows a label at the start of a line.
@@ -100,6 +102,18 @@ fn check_advice(advice: Str, drawing: Str) {
     if advice.contains("marked {mark}") { expect drawing.contains(mark) }
     if advice == "All is well." { expect not drawing.contains(mark) }
   }
+}
+
+// A player who unhooks the empty switchbacks when told to gives nobody a long stand.
+fn check_unhooking(take park: Park) {
+  for number in 0..6 {
+    rope = pen.Rope.right_of(Square { column: 2 * number, row: 0 })
+    is_in_use =
+      park.waiting.any(guest => guest.square.column / 2 == number and guest.square.row > 0)
+    if park.ropes.has(rope) and not is_in_use { _ = park.toggle(rope) }
+  }
+
+  expect park.starred().is_empty()
 }
 
 fn check_report(text: Str, park: Park) {
