@@ -36,6 +36,8 @@
 - `*` marks those who'd stand five minutes or more if no rope changed and nobody else came.
 - A visitor shows one mark at most: `!` before `*`, and `*` before `#`. The line of advice names only
   marks that are on the screen, and says that all is well only when there are none.
+- The advice to unhook comes when the last train left at least half empty, and everyone in the pen fits
+  on the next.
 - The five stars take 35, 55, 70, 82 and 92 percent of a perfect score, which is 3 for each who came.
 - The attendant ducks under ropes and is in nobody's way. There's no limit on ropes, and the fence
   can't be unhooked.

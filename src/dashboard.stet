@@ -74,8 +74,11 @@ pub fn advice(game: App) -> (Text, Style) {
   }
 }
 
+// A crowd may have come since the last train left, and a switchback that's still empty may be for
+// them. So everyone who's waiting has to fit on the next train too.
 fn is_running_light(today: Day) -> Bool {
-  today.departed.last() is some(train) and 2 * train.size <= seats
+  last = today.departed.last() else return false
+  2 * last.size <= seats and today.loading.size + today.line.visitors.size <= seats
 }
 
 fn describe(notice: Notice) -> Text {
