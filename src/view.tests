@@ -22,10 +22,12 @@ fn Player.of(take game: App) -> Player {
   player
 }
 
-fn Player.screen(edit self) -> Text {
+fn Player.frame(edit self) -> Frame {
   edit game = @game
-  @session.render((edit provider) => with ui.View = edit provider { show(edit game) }).text()
+  @session.render((edit provider) => with ui.View = edit provider { show(edit game) })
 }
+
+fn Player.screen(edit self) -> Text { @frame().text() }
 
 fn Player.press(edit self, keys: Str) {
   @session.send_keys(keys)
@@ -78,6 +80,15 @@ test "a refusal says why" {
   player.wait(6)
   player.press("w")
   expect player.screen().contains("Refused: that would seal in 2 visitors.")
+}
+
+test "a visitor who'd have been sealed in stays lit up as they walk on" {
+  var player = Player.new(1)
+  player.wait(5)
+  player.press("{right.repeat(7)}w")
+  player.wait(each(0, 1, 7))
+  expect player.screen().contains("Refused: that would seal in 1 visitor.")
+  expect ui.highlighted_text(player.frame()) == ":)\n@"
 }
 
 test "those who are going to stand are starred, until a switchback gives them a walk" {
