@@ -1,5 +1,6 @@
 // Plays the game beside the plain park in model.tests, and compares them after every move.
 import random
+import extra/tui { Color, Frame }
 import ./dashboard
 import ./model { Guest, Park }
 import ./pen { Column, Row, Square }
@@ -10,7 +11,12 @@ import ./score
 import ./timetable { Bus }
 import ./visitor { Mood, Visitor }
 
-type SideBySide { game: App, park: Park }
+type SideBySide {
+  game: App,
+  park: Park,
+  // The numbers of those whom the last rope change would have sealed in.
+  sealed_in: List<Int> = [],
+}
 
 fn SideBySide.new(take game: App) -> SideBySide {
   schedule = game.today.timetable
@@ -44,10 +50,11 @@ fn SideBySide.compare(self) {
   starred = @park.starred()
   expect @game.will_stand.map(ticket => Int(ticket)).sorted() == starred
   check_tallies(dashboard.tallies(today).text(), @park)
-  drawing = pen_view.draw(@game).text()
-  check_drawing(drawing, @park, starred)
+  drawing = pen_view.draw(@game)
+  check_drawing(drawing.text(), @park, starred)
+  check_colors(drawing, @park, starred, if @game.notice is none { [] } else { @sealed_in })
   advice = dashboard.advice(@game).0
-  check_advice(advice, drawing)
+  check_advice(advice, drawing.text())
   if advice.contains("Unhook the switchbacks") { check_unhooking(@park) }
 }
 
@@ -96,6 +103,28 @@ fn portrait(guest: Guest, starred: [Int]) -> Text {
   if guest.passed_by.is_empty() { "{face} " } else { "{face}#" }
 }
 
+// While a refusal shows, just those it's about are lit in red. The rest have their mood's color,
+// and are lit if they have a long stand ahead.
+fn check_colors(drawing: Frame, park: Park, starred: [Int], sealed_in: [Int]) {
+  styles =
+    drawing.runs().map(row => row.flat_map(run => List.filled(run.text.char_count(), run.style)))
+  for guest in park.waiting {
+    style = styles[2 * guest.square.row + 1][4 * guest.square.column + 1]
+    if sealed_in.has(guest.number) {
+      expect style.color == :red and style.reverse
+    } else {
+      expect style.color == color_of(guest.mood()) and style.reverse == starred.has(guest.number)
+    }
+  }
+}
+
+table color_of(mood: Str) -> Color {
+  "happy"    => :green
+  "restless" => :yellow
+  "cross"    => :magenta
+  else       => :red
+}
+
 // The advice speaks only of marks that the player can see, and all is well only if there are none.
 fn check_advice(advice: Str, drawing: Str) {
   for mark in ["!", "*", "#"] {
@@ -134,14 +163,18 @@ fn check_report(text: Str, park: Park) {
 fn SideBySide.toggle_rope(edit self, at: Post, direction: Direction) {
   @game.attendant = at
   @game.toggle_rope(direction)
+  @sealed_in = []
   match at.rope(direction) {
     none => expect @game.notice is some(:fence)
     some(rope) => match @park.toggle(rope) {
       none => expect @game.notice is none
       some([]) => expect @game.notice is some(:refused(:entrance))
-      some(sealed_in) => expect @game.notice is some(:refused(:visitors(squares)))
-        and squares.size == sealed_in.size
-        and sealed_in.all(guest => squares.has(guest.square))
+      some(sealed_in) => {
+        @sealed_in = sealed_in.map(guest => guest.number)
+        expect @game.notice is some(:refused(:visitors(squares)))
+          and squares.size == sealed_in.size
+          and sealed_in.all(guest => squares.has(guest.square))
+      }
     }
   }
 
