@@ -38,6 +38,7 @@
   marks that are on the screen, and says that all is well only when there are none.
 - The advice to unhook comes when the last train left at least half empty, and everyone in the pen fits
   on the next.
+- While a refusal is shown, those who'd have been sealed in are lit in red, wherever they walk.
 - The five stars take 35, 55, 70, 82 and 92 percent of a perfect score, which is 3 for each who came.
 - The attendant ducks under ropes and is in nobody's way. There's no limit on ropes, and the fence
   can't be unhooked.

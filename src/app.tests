@@ -171,9 +171,8 @@ fn SideBySide.toggle_rope(edit self, at: Post, direction: Direction) {
       some([]) => expect @game.notice is some(:refused(:entrance))
       some(sealed_in) => {
         @sealed_in = sealed_in.map(guest => guest.number)
-        expect @game.notice is some(:refused(:visitors(squares)))
-          and squares.size == sealed_in.size
-          and sealed_in.all(guest => squares.has(guest.square))
+        expect @game.notice is some(:refused(:visitors(tickets)))
+          and tickets.map(ticket => Int(ticket)).sorted() == @sealed_in
       }
     }
   }

@@ -85,7 +85,7 @@ fn describe(notice: Notice) -> Text {
   match notice {
     :fence => "The fence doesn't unhook."
     :refused(:entrance) => "Refused: that would cut the entrance off from the ride."
-    :refused(:visitors(squares)) =>
-      "Refused: that would seal in {squares.size.with_noun("visitor", "visitors")}."
+    :refused(:visitors(tickets)) =>
+      "Refused: that would seal in {tickets.size.with_noun("visitor", "visitors")}."
   }
 }

@@ -4,8 +4,8 @@ import ./pen { Pen, Rope, Square, entrance, gate }
 import ./turn { had_a_turn, is_held_up, is_passed_by, noted_passers, steps_left, stepped_or_stood }
 import ./visitor { Visitor }
 
-// Why a rope change was refused. `visitors` has the squares of those who'd be sealed in.
-pub type Refusal = visitors(List<Square>) | entrance
+// Why a rope change was refused. `visitors` has the tickets of those who'd be sealed in.
+pub type Refusal = visitors(List<Ticket>) | entrance
 
 pub type Line { pub readonly pen: Pen, pub readonly visitors: List<Visitor> }
   // Nobody is sealed in, and nor would a newcomer be.
@@ -45,7 +45,7 @@ pub fn Line.toggle(edit self, rope: Rope) {
   changed = @pen.toggled(rope)
   sealed_in = @visitors.filter(visitor => not changed.has_way_from(visitor.square))
   if not sealed_in.is_empty() {
-    fail Refusal.visitors(sealed_in.map(visitor => visitor.square))
+    fail Refusal.visitors(sealed_in.map(visitor => visitor.ticket))
   }
 
   if not changed.has_way_from(entrance) { fail Refusal.entrance }

@@ -79,7 +79,7 @@ test "a rope that would seal a visitor in is refused, and is allowed once they'v
   var line = line_with([at(3, 2)])
   line.toggle(:below(at(2, 0)))
   before = copy line
-  expect line.toggle(:below(at(3, 0))) fails :visitors([Square { column: 3, row: 2 }])
+  expect line.toggle(:below(at(3, 0))) fails :visitors([0])
   expect line == before
   for _ in 0..2 { line.advance() }
   expect line.toggle(:below(at(3, 0))) succeeds

@@ -100,7 +100,7 @@ table symbol(mark: Mark) -> Str {
 }
 
 fn draw_visitor(edit frame: Frame, game: App, who: Visitor) {
-  blocked_a_change = game.notice is some(:refused(:visitors(squares))) and squares.has(who.square)
+  blocked_a_change = game.notice is some(:refused(:visitors(tickets))) and tickets.has(who.ticket)
   style = if blocked_a_change {
     Style { color: :red, bold: true, reverse: true }
   } else {
