@@ -6,9 +6,12 @@
 - **Do those who spill onto the midway come back?** Taken as no. They never board, so they're in no
   grievance.
 - **Do those still in line at closing time ride?** Taken as no. A grievance needs both of a pair to
-  board, so someone who was overtaken and then shut out adds none.
+  board, so someone who was overtaken and then shut out adds none. The report can then say "Every rider
+  boarded in turn", though a later arrival rode ahead of them. The alternative is to let the line ride
+  out after closing, so that such a pair counts.
 - **What is "the worst case of cutting"?** Taken as the rider who boarded after the most people who
   had arrived later. Of several who tie, it's the first to board.
+- **Should `q` ask first?** Taken as no. It's next to `w` and `a`, so a slip ends the day with no report.
 
 ## Rules that must always hold
 1. Nobody is ever sealed in. A rope change that would do it is refused and changes nothing, and every
@@ -24,7 +27,8 @@
 - A day has six buses, of about 12 to 42 people. The smallest is first and the largest last, with the
   others in any order. Strollers come alone between buses, until the last bus.
 - One visitor arrives in a minute at most, and spills if the entrance square is still taken once the
-  line has moved. So a line that turns back through the entrance causes spills too.
+  line has moved. So a line that turns back through the entrance causes spills too. The warning of a
+  jam shows only while someone is standing there, so those spills come without it.
 - One visitor boards in a minute at most, from the top right square.
 - Of two visitors who want the same square, the earlier arrival gets it. Among equally short steps, a
   visitor takes the first that's free of right, up, down and left.

@@ -38,8 +38,9 @@ costs 2, and a grievance costs 1.
 
 ## What's proved
 - **Ropes.** No visitor is ever sealed in, and the entrance always has a way to the ride. A rope change
-  is refused just when it would break that, and then the day stays as it was. Otherwise just the one
-  rope on that side of the attendant's post changes. No rope changes during a pause or after closing.
+  inside the fence is refused just when it would break that, and then the day stays as it was. Otherwise
+  just the one rope on that side of the attendant's post changes. No rope changes during a pause or
+  after closing.
 - **Walking.** In each minute, everyone who doesn't board either stands or takes one step along a
   shortest open way, never through a rope. They stand only if each such step is taken, by someone who's
   standing too or who arrived earlier. Two never share a square.
@@ -54,24 +55,28 @@ costs 2, and a grievance costs 1.
 - **The head count.** Nobody leaves the pen except by boarding. No ticket is in the record twice, in the
   pen twice, or in both. The number who came equals the riders, plus the spills, plus those in the pen.
 - **Grievances** are exactly the pairs of riders who boarded in the opposite order from their arrival,
-  and the worst case is a rider who was passed by the most.
+  and the worst case is a rider who saw the most later arrivals board first. Cutting ahead of someone
+  who's still in line at closing isn't counted.
 - **The clock.** Just one minute passes every few frames until closing time, and none during a pause.
   Nothing but the clock and the ropes changes a day, and the forecast behind `*` is never out of date.
   What that forecast says is only tested.
 
 src/minute.stet and src/turn.stet say exactly what a minute does. The proofs stop at the game's state:
-they don't cover how it's drawn, scored or reported, which key does what, when a frame is due, or when
-a new day is started.
+they don't cover how it's drawn, scored or reported, the line of advice, which key does what, when a
+frame is due, or when a new day is started.
 
 ## What's only tested
 - Whole days of random rope changes are played beside a plain model, src/model.tests. After every move
   they compare who's marked `*`, which of two equally short steps is taken, whom a refusal names, the
-  score, the tallies and the drawn ropes and visitors, and at closing time the report. They check the
-  proved rules of a day again too.
+  score, the tallies, the drawn ropes, and the visitors with their colors, and at closing time the
+  report. They check the proved rules of a day again too.
+- On those days, the advice names only marks that are on the screen, and unhooking when it says to
+  gives nobody a long stand.
+- On other random days, the header, the advice and the report fit whole in a window of 80 by 24.
 - Examples cover the stars, on both sides of each threshold, a tie for the worst case, the timetable, the
-  keys, the speed of the clock and the rest of the screen. Colors aren't checked.
+  keys, the speed of the clock and the rest of the screen. No colors but the visitors' are checked.
 - That it takes skill: on sample days, no fixed number of switchbacks earns more than two stars, and
-  following the advice above earns five.
+  following the advice above earns five, for a player who takes no time to run between posts.
 
 ## What's checked at run time
 Arithmetic and indexes that the compiler can't show to be safe. The proofs are about calls that return,
