@@ -1,34 +1,38 @@
 # Notes
 
 ## Open questions about the spec
-- **Does roping off an empty entrance "seal anyone in"?** Taken as yes, since the next visitor would
-  be. Any other empty part of the pen may be roped off.
-- **Do those who spill onto the midway come back?** Taken as no. They never board, so they're in no
-  grievance.
-- **Do those still in line at closing time ride?** Taken as no. A grievance needs both of a pair to
-  board, so someone who was overtaken and then shut out adds none. The report can then say "Every rider
-  boarded in turn", though a later arrival rode ahead of them. The alternative is to let the line ride
-  out after closing, so that such a pair counts.
-- **What is "the worst case of cutting"?** Taken as the rider who boarded after the most people who
-  had arrived later. Of several who tie, it's the first to board.
-- **Should `q` ask first?** Taken as no. It's next to `w` and `a`, so a slip ends the day with no report.
+None.
 
 ## Rules that must always hold
-1. Nobody is ever sealed in. A rope change that would do it is refused and changes nothing, and every
-   other one is allowed.
+1. Nobody is ever sealed in. A rope change that would do it, or that would rope off the entrance even
+   while it's empty, is refused and changes nothing. Every other one is allowed.
 2. Visitors take the shortest open way to the ride, a square at a time, and never go through a rope.
 3. Each pair who board in the opposite order from their arrival is exactly one grievance.
 4. Nobody vanishes or is counted twice: everyone who came has ridden, has spilled or is in the pen.
 5. Two visitors never share a square, and a train never takes more riders than it has seats.
 6. Walking never upsets anyone. Standing still and being overtaken always do.
+7. One stray letter never ends a day that's being played.
+8. Pausing, reading the instructions or being asked about quitting changes nothing in the day.
+9. In any minute in which someone spills, the advice says why, unless it's showing a refusal or the
+   notice about the fence.
 
 ## Other rules
 - The ride is open from 10 am to 8 pm. The last train leaves at closing time, with whoever is on it.
+  Those who are still in line don't ride.
+- A pair is a grievance only if both board, so someone who's overtaken and then shut out adds none.
+- The worst case of cutting is the rider who saw the most later arrivals board first. Of several who
+  tie, it's the first to board.
 - A day has six buses, of about 12 to 42 people. The smallest is first and the largest last, with the
   others in any order. Strollers come alone between buses, until the last bus.
 - One visitor arrives in a minute at most, and spills if the entrance square is still taken once the
-  line has moved. So a line that turns back through the entrance causes spills too. The warning of a
-  jam shows only while someone is standing there, so those spills come without it.
+  line has moved. So a line that turns back through the entrance causes spills too. Those who spill
+  don't come back.
+- The warning of a jam shows while someone is standing on the entrance. When someone spills while the
+  visitor there isn't standing, the advice says in red that the line walked back through the entrance,
+  for that minute and the next seven. Another such spill starts the count again, and a new day starts
+  without it.
+- A refusal or the notice about the fence comes first in the advice, then the warning of a jam, then
+  the line about walking back, and then the rest. That line's count runs on while it's hidden.
 - One visitor boards in a minute at most, from the top right square.
 - Of two visitors who want the same square, the earlier arrival gets it. Among equally short steps, a
   visitor takes the first that's free of right, up, down and left.
@@ -46,5 +50,15 @@
 - The five stars take 35, 55, 70, 82 and 92 percent of a perfect score, which is 3 for each who came.
 - The attendant ducks under ropes and is in nobody's way. There's no limit on ropes, and the fence
   can't be unhooked.
-- No rope can be changed during a pause or after closing. The clock also stops while the window is too
-  small.
+- Nobody runs and no rope changes during a pause, under the instructions or the question about
+  quitting, or after closing. The clock also stops while the window is too small.
+- A pause covers nothing, and only the line of keys changes. Space or Enter carries on.
+- The instructions come up before the first day, and at `?` whether running or paused. They explain
+  `*`, `!` and `#`. Space or Enter closes them and carries on, even if the game was paused before.
+- From the moment the ride opens until it closes, `q` stops the clock and asks, in place of the line of
+  keys. The instructions are put away while it asks. `y` quits, and `n`, space or Esc goes back to just
+  what was there before. No other key does anything, not even `q` or Enter. Capitals work too.
+- `q` quits at once before the ride opens, at the closing report and in a window that's too small, even
+  in the middle of a day. Ctrl-C always does.
+- Round the instructions and the report, only the top line and the coaster show, so that neither box
+  cuts through a word, a tally or the advice. The only line of keys is the one in the box.
