@@ -22,7 +22,8 @@ It needs a window of at least 80 by 24. A day takes under four minutes.
 | arrows | Run from post to post. You're the `@` |
 | `w` `a` `s` `d` | Hook or unhook the rope above, left of, below or right of your post |
 | `f` | Speed the clock up, or slow it down again |
-| space | Pause, and show the instructions |
+| space | Pause, with the pen in sight, or carry on |
+| `?` | Stop the clock, and show the instructions |
 | `n`, `r` | After closing, play the next day or this one again |
 | `q` | Quit |
 

@@ -18,6 +18,9 @@ const notice_frames = 30
 // A shorter wait than this isn't worth a switchback, which adds ten steps.
 const long_wait = 5
 
+// The clock runs only in `running`. `opening` is the instructions before the ride has opened.
+pub type Mode = opening | running | paused | instructions
+
 pub type Notice = fence | refused(Refusal)
 
 // What's shown beside a visitor's face.
@@ -27,7 +30,7 @@ pub type App {
   pub readonly seed: Seed,
   pub readonly today: Day,
   pub readonly attendant: Post = Post { column: 1, row: 1 },
-  pub is_paused: Bool = false,
+  pub mode: Mode = :running,
   pub is_fast: Bool = false,
   // Frames since the day began.
   pub readonly frame: Size = 0,

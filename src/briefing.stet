@@ -1,4 +1,4 @@
-// The instructions, which are shown before the first day and during a pause.
+// The instructions, which are shown before the first day and when the player asks for them.
 import extra/term_ui as ui
 import extra/tui { Run, Style }
 import ./pen_view { face, mood_style }

@@ -35,7 +35,7 @@ fn run_on_screen(edit app: App) -> ui.Ending {
 fn main() -> u8 {
   options = cli.read<Options>("ropes") catch e { return cli.report(e) }
   var app = App.new(options.day else Random.below(seed_count))
-  app.is_paused = true
+  app.mode = :opening
   ending = run_on_screen(edit app) catch e {
     return io.report(1, "ropes: can't use the terminal: {e}")
   }

@@ -13,6 +13,7 @@ const frame_time = 90ms
 const fast_frame_time = 25ms
 const screen_width = 80
 const screen_height = 24
+const bold = Style { bold: true }
 const faint = Style { dim: true }
 
 table run_key(direction: Direction) -> Key {
@@ -33,8 +34,8 @@ table rope_key(direction: Direction) -> Char {
 // `if ui.is_pressed(…)` or `if ui.every(…)`.
 pub fn show(edit game: App) {
   claim App.pass_frame.calls.size <= 1
-  claim before App.pass_frame(now) { not now.is_paused }
-  claim before App.toggle_rope(now, _) { not now.is_paused and not now.today.is_closed() }
+  claim before App.pass_frame(now) { now.mode is :running }
+  claim before App.toggle_rope(now, _) { now.mode is :running and not now.today.is_closed() }
 
   ui.with_size((columns, rows) => {
     if columns < screen_width or rows < screen_height { return ask_for_room() }
@@ -42,12 +43,11 @@ pub fn show(edit game: App) {
       frame.put_frame((columns - screen_width) / 2, (rows - screen_height) / 2, scene(game))
     })
 
-    if game.today.is_closed() {
-      closing_report(edit game)
-    } else if game.is_paused {
-      pause(edit game)
-    } else {
-      play(edit game)
+    if game.today.is_closed() { return closing_report(edit game) }
+    match game.mode {
+      :opening | :instructions => instructions(edit game)
+      :paused => pause(edit game)
+      :running => play(edit game)
     }
   })
 }
@@ -58,14 +58,20 @@ fn ask_for_room() {
   if is_typed('q') { ui.quit() }
 }
 
-fn pause(edit game: App) {
+fn instructions(edit game: App) {
   ui.dialog("briefing", "Mind the Ropes, day {game.seed}", width: :fixed(72), () => {
     ui.column(gap: 1, padding: (2, 1), () => briefing.show())
-    action = if game.frame == 0 { "open the ride" } else { "carry on" }
+    action = if game.mode is :opening { "open the ride" } else { "carry on" }
     ui.label("space {action}   q quit", style: faint, align: :center)
-    if ui.is_pressed(:char(' ')) or ui.is_pressed(:enter) { game.is_paused = false }
+    if is_told_to_carry_on() { game.mode = :running }
     if is_typed('q') { ui.quit() }
   })
+}
+
+fn pause(edit game: App) {
+  if is_told_to_carry_on() { game.mode = :running }
+  if ui.is_pressed(:char('?')) { game.mode = :instructions }
+  if is_typed('q') { ui.quit() }
 }
 
 fn play(edit game: App) {
@@ -77,7 +83,8 @@ fn play(edit game: App) {
 
   period = if game.is_fast { fast_frame_time } else { frame_time }
   if ui.every("frame", period) { game.pass_frame() }
-  if ui.is_pressed(:char(' ')) { game.is_paused = true }
+  if ui.is_pressed(:char(' ')) { game.mode = :paused }
+  if ui.is_pressed(:char('?')) { game.mode = :instructions }
   if is_typed('f') { game.is_fast = not game.is_fast }
   if is_typed('q') { ui.quit() }
 }
@@ -96,6 +103,8 @@ fn closing_report(edit game: App) {
   })
 }
 
+fn is_told_to_carry_on() -> Bool { ui.is_pressed(:char(' ')) or ui.is_pressed(:enter) }
+
 // Caps Lock makes no difference.
 fn is_typed(letter: Char) -> Bool {
   ui.is_pressed(:char(letter)) or ui.is_pressed(:char(letter.upper_ascii()))
@@ -103,7 +112,7 @@ fn is_typed(letter: Char) -> Bool {
 
 fn scene(game: App) -> Frame {
   var frame = Frame.new((screen_width, screen_height))
-  frame.put(1, 0, "MIND THE ROPES", Style { bold: true })
+  frame.put(1, 0, "MIND THE ROPES", bold)
   frame.put(16, 0, dashboard.header(game), Style {})
   frame.put_frame(0, 1, scenery.coaster(game))
   frame.put_frame(1, 6, scenery.bus_stop(game.today))
@@ -112,12 +121,17 @@ fn scene(game: App) -> Frame {
   frame.put_frame(64, 7, dashboard.tallies(game.today))
   (advice, style) = dashboard.advice(game)
   frame.put(1, 20, advice, style)
-  speed = if game.is_fast { "slower" } else { "faster" }
-  frame.put(
-    1,
-    22,
-    "arrows run   w a s d hook or unhook   f {speed}   space pause and help   q quit",
-    faint,
-  )
+  (keys, keys_style) = line_of_keys(game)
+  frame.put(1, 22, keys, keys_style)
   frame
+}
+
+// When this is the only sign that the clock has stopped, it isn't faint.
+fn line_of_keys(game: App) -> (Text, Style) {
+  if game.mode is :paused {
+    return ("Paused.   space carry on   ? instructions   q quit", bold)
+  }
+
+  speed = if game.is_fast { "slower" } else { "faster" }
+  ("arrows run   w a s d hook or unhook   f {speed}   space pause   ? help   q quit", faint)
 }

@@ -9,6 +9,9 @@ const down = "\x1b[B"
 const right = "\x1b[C"
 const left = "\x1b[D"
 
+const keys_row = 22
+const paused_keys = " Paused.   space carry on   ? instructions   q quit"
+
 type Player { game: App, session: ui.Session }
 
 // A player whose day has one bus, which arrives four minutes after opening.
@@ -19,6 +22,21 @@ fn Player.new(passengers: Int) -> Player {
 fn Player.of(take game: App) -> Player {
   var player = Player { game, session: ui.Session.new((80, 24)) }
   _ = player.screen()
+  player
+}
+
+// A player who has just started the program with `--day 42`, which is the day of the owner's cases.
+fn Player.at_opening() -> Player {
+  var game = App.new(42)
+  game.mode = :opening
+  Player.of(game)
+}
+
+// One who has opened that day's ride, and touched nothing until this minute.
+fn Player.at_minute(minute: Int) -> Player {
+  var player = Player.at_opening()
+  player.press(" ")
+  player.skip_to(minute)
   player
 }
 
@@ -155,17 +173,46 @@ test "a rope key that comes with the day's last frame changes nothing after clos
 
 test "the day after the last is the first" { expect App.new(999_999).next_day().seed == 0 }
 
-test "space stops the clock and the ropes, and shows the instructions" {
+test "space or ? stops the clock, the attendant and the ropes, until space or Enter" {
   var player = Player.new(0)
   player.wait(2)
-  player.press(" w")
+  before = copy player.game
+  player.press(each(" ", "?", " ?"))
+  player.press("w{right}f")
   player.wait(5)
   expect player.game.today.minute == 2 and player.way() == 11
-  expect player.screen().contains("spill -2   grievance -1")
-    and player.screen().contains("carry on")
-  player.press(" ")
+  expect player.screen().contains("carry on")
+  player.press(each(" ", "\r"))
+  expect player.game == before
   player.wait(1)
   expect player.game.today.minute == 3
+}
+
+// Expects the screen to be as it was before, apart from its line of keys.
+fn Player.expect_only_new_keys(edit self, before: Str, keys: Str) {
+  var expected = before.lines()
+  expected[keys_row] = keys
+  expect @screen().lines() == expected
+}
+
+test "a pause changes only the line of keys" {
+  var player = Player.at_minute(50)
+  running = player.screen()
+  expect running.lines()[keys_row].ends_with("space pause   ? help   q quit")
+  player.press(" w")
+  player.expect_only_new_keys(running, paused_keys)
+  player.expect_whole([
+    "┊:)* :)*┊:)* :) ┊:)  :) ┊:) │ Score        27",
+    "Riders        9",
+    "Those marked * will have to stand.",
+  ])
+}
+
+test "the instructions come before the ride opens, and at ? whether running or paused" {
+  var player = Player.at_opening()
+  player.expect_whole(["spill -2   grievance -1", "space open the ride"])
+  player.press(each(" ?", "  ?"))
+  player.expect_whole(["spill -2   grievance -1", "space carry on   q quit"])
 }
 
 test "keys neither hurry the clock nor hold it up" {
