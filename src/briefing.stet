@@ -19,6 +19,12 @@ pub fn show() {
     explain("f", "Speed the clock up, or slow it down again.")
   })
 
+  ui.column(() => {
+    explain("*", "Marks a visitor who's going to have to stand.")
+    explain("!", "Marks one who's standing still.")
+    explain("#", "Marks one who has been overtaken.")
+  })
+
   ui.text(
     "A rope on a ┊ adds a switchback. When a crowd comes, hook one just in front of the first "
       + "visitor who's marked *. When it has passed, unhook the empty switchbacks, so that you "

@@ -59,7 +59,7 @@ fn ask_for_room() {
 }
 
 fn instructions(edit game: App) {
-  ui.dialog("briefing", "Mind the Ropes, day {game.seed}", width: :fixed(72), () => {
+  ui.dialog("briefing", "Mind the Ropes, day {game.seed}", width: :fixed(76), () => {
     ui.column(gap: 1, padding: (2, 1), () => briefing.show())
     action = if game.mode is :opening { "open the ride" } else { "carry on" }
     ui.label("space {action}   q quit", style: faint, align: :center)

@@ -302,3 +302,16 @@ test "all that the game has to say fits on the smallest screen" (seed: Seed) {
   player.skip_to(closing_time)
   player.expect_whole(report.lines(player.game.today))
 }
+
+test "the instructions explain all three marks, and fit under the top line" {
+  var player = Player.at_opening()
+  player.expect_whole([
+    dashboard.header(player.game),
+    "╭ Mind the Ropes, day 42 ",
+    "*        Marks a visitor who's going to have to stand.",
+    "!        Marks one who's standing still.",
+    "#        Marks one who has been overtaken.",
+    "space open the ride   q quit",
+  ])
+  expect not player.screen().contains("…")
+}
