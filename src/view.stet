@@ -110,11 +110,18 @@ fn is_typed(letter: Char) -> Bool {
   ui.is_pressed(:char(letter)) or ui.is_pressed(:char(letter.upper_ascii()))
 }
 
+fn is_box_up(game: App) -> Bool {
+  game.today.is_closed() or game.mode is :opening | :instructions
+}
+
 fn scene(game: App) -> Frame {
   var frame = Frame.new((screen_width, screen_height))
   frame.put(1, 0, "MIND THE ROPES", bold)
   frame.put(16, 0, dashboard.header(game), Style {})
   frame.put_frame(0, 1, scenery.coaster(game))
+
+  // A box would cut through the rest, and has its own line of keys.
+  if is_box_up(game) { return frame }
   frame.put_frame(1, 6, scenery.bus_stop(game.today))
   frame.put_frame(1, 11, scenery.midway(game.today))
   frame.put_frame(14, 6, pen_view.draw(game))

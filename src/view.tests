@@ -161,6 +161,7 @@ test "the worst case of cutting is shown whole, even for a long name late in the
 
   player.skip_to(closing_time)
   expect player.screen().contains("Quentin, visitor 155, saw 4 later arrivals board first.")
+  player.expect_no_scraps("Closing time")
 }
 
 test "a rope key that comes with the day's last frame changes nothing after closing" {
@@ -301,6 +302,7 @@ test "all that the game has to say fits on the smallest screen" (seed: Seed) {
 
   player.skip_to(closing_time)
   player.expect_whole(report.lines(player.game.today))
+  player.expect_no_scraps("Closing time")
 }
 
 test "the instructions explain all three marks, and fit under the top line" {
@@ -314,4 +316,45 @@ test "the instructions explain all three marks, and fit under the top line" {
     "space open the ride   q quit",
   ])
   expect not player.screen().contains("…")
+}
+
+// Returns the screen without the box that has this title.
+fn outside_box(screen: Str, title: Str) -> Text {
+  lines = screen.lines()
+  top = lines.find_where(line => line.contains("╭ {title}")) else panic("no box has that title")
+  first = lines[top].cut_text("╭ {title}").0.char_count()
+  var rows = lines.map(line => line.char_list())
+  last = first + (rows[top][first..].find('╮') else panic("the box has no corner"))
+  for edit row in rows[top..] {
+    is_bottom = row[first] == '╰'
+    row.remove_range(first, last + 1)
+    if is_bottom { break }
+  }
+
+  rows.map(row => row.map(cell => "{cell}").join("")).join("\n")
+}
+
+// Outside the box are the whole top line, perhaps the ride's whole name, and no other letter or
+// digit, apart from the mouth of a fuming rider.
+fn Player.expect_no_scraps(edit self, title: Str) {
+  outside = outside_box(@screen(), title)
+  top_line = "MIND THE ROPES {dashboard.header(@game)}"
+  expect outside.contains(top_line)
+  rest = outside.replace(top_line, "").replace("THE WHIP", "").replace("O", "")
+  expect rest.bytes.all(byte => not byte.is_letter() and not byte.is_digit())
+}
+
+test "neither box leaves scraps round it, in a window of any shape" {
+  var player = Player.at_opening()
+  player.session.resize(each((80, 24), (81, 25), (80, 26), (121, 40)))
+  player.expect_no_scraps("Mind the Ropes")
+  player.press(" ")
+  player.skip_to(50)
+  running = player.screen()
+  player.press("?")
+  player.expect_no_scraps("Mind the Ropes")
+  player.press(" ")
+  expect player.screen() == running
+  player.skip_to(closing_time)
+  player.expect_no_scraps("Closing time")
 }
