@@ -25,7 +25,7 @@ It needs a window of at least 80 by 24. A day takes under four minutes.
 | space | Pause, with the pen in sight, or carry on |
 | `?` | Stop the clock, and show the instructions |
 | `n`, `r` | After closing, play the next day or this one again |
-| `q` | Quit |
+| `q` | Quit. In the middle of a day it asks first, and `y` confirms |
 
 A train of six seats leaves every 16 minutes of park time, but a bus lets off a visitor every minute.
 A rope across a `┊` adds a switchback, which holds everyone behind it back by just one train. So when a

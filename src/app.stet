@@ -31,6 +31,8 @@ pub type App {
   pub readonly today: Day,
   pub readonly attendant: Post = Post { column: 1, row: 1 },
   pub mode: Mode = :running,
+  // The question stops the clock and leaves the mode alone, so that there's a way back to it.
+  pub is_asking_to_quit: Bool = false,
   pub is_fast: Bool = false,
   // Frames since the day began.
   pub readonly frame: Size = 0,

@@ -10,18 +10,19 @@ with Env = FakeEnv.new(),
   Stdout, Console = FakeStdout.new(),
   Terminal = FakeTerminal.new()
 
-test "q quits, and the terminal is put back" {
-  // If the q were lost, the program would rightly keep running.
+test "q and then y quits, and the terminal is put back" {
+  // If a key were lost, the program would rightly keep running.
   run_as_written()
   Stdin.after(1s, " ")
-  Stdin.after(2s, "q")
+  Stdin.after(2s, "Q")
+  Stdin.after(7s, "Y")
   expect main() == 0 and Terminal.mode is :normal
-  expect Stdout.out.contains("MIND THE ROPES")
+  expect Stdout.out.contains("MIND THE ROPES") and Stdout.out.contains("Quit in the middle")
 }
 
-test "Ctrl-C isn't a success" {
+test "Ctrl-C ends the game without asking, and isn't a success" {
   run_as_written()
-  Stdin.after(1s, "\x03")
+  Stdin.after(1s, each("", " ", "  ", " ?", " q") + "\x03")
   expect main() == 130
 }
 

@@ -44,6 +44,7 @@ pub fn show(edit game: App) {
     })
 
     if game.today.is_closed() { return closing_report(edit game) }
+    if game.is_asking_to_quit { return ask_about_quitting(edit game) }
     match game.mode {
       :opening | :instructions => instructions(edit game)
       :paused => pause(edit game)
@@ -58,20 +59,30 @@ fn ask_for_room() {
   if is_typed('q') { ui.quit() }
 }
 
+fn ask_about_quitting(edit game: App) {
+  if is_typed('y') { ui.quit() }
+  if is_typed('n') or ui.is_pressed(:char(' ')) or ui.is_pressed(:escape) {
+    game.is_asking_to_quit = false
+  }
+}
+
 fn instructions(edit game: App) {
   ui.dialog("briefing", "Mind the Ropes, day {game.seed}", width: :fixed(76), () => {
     ui.column(gap: 1, padding: (2, 1), () => briefing.show())
     action = if game.mode is :opening { "open the ride" } else { "carry on" }
     ui.label("space {action}   q quit", style: faint, align: :center)
+    if is_typed('q') {
+      if game.mode is :opening { ui.quit() } else { game.is_asking_to_quit = true }
+    }
+
     if is_told_to_carry_on() { game.mode = :running }
-    if is_typed('q') { ui.quit() }
   })
 }
 
 fn pause(edit game: App) {
   if is_told_to_carry_on() { game.mode = :running }
   if ui.is_pressed(:char('?')) { game.mode = :instructions }
-  if is_typed('q') { ui.quit() }
+  if is_typed('q') { game.is_asking_to_quit = true }
 }
 
 fn play(edit game: App) {
@@ -86,7 +97,7 @@ fn play(edit game: App) {
   if ui.is_pressed(:char(' ')) { game.mode = :paused }
   if ui.is_pressed(:char('?')) { game.mode = :instructions }
   if is_typed('f') { game.is_fast = not game.is_fast }
-  if is_typed('q') { ui.quit() }
+  if is_typed('q') { game.is_asking_to_quit = true }
 }
 
 // No key that runs or hooks does anything here, so a player who's still busy can't dismiss it.
@@ -110,8 +121,9 @@ fn is_typed(letter: Char) -> Bool {
   ui.is_pressed(:char(letter)) or ui.is_pressed(:char(letter.upper_ascii()))
 }
 
+// The instructions are put away during the question, since they'd cover it.
 fn is_box_up(game: App) -> Bool {
-  game.today.is_closed() or game.mode is :opening | :instructions
+  game.today.is_closed() or (game.mode is :opening | :instructions and not game.is_asking_to_quit)
 }
 
 fn scene(game: App) -> Frame {
@@ -135,6 +147,10 @@ fn scene(game: App) -> Frame {
 
 // When this is the only sign that the clock has stopped, it isn't faint.
 fn line_of_keys(game: App) -> (Text, Style) {
+  if game.is_asking_to_quit {
+    return ("Quit in the middle of the day?   y quit   n carry on", bold)
+  }
+
   if game.mode is :paused {
     return ("Paused.   space carry on   ? instructions   q quit", bold)
   }

@@ -8,8 +8,10 @@ const up = "\x1b[A"
 const down = "\x1b[B"
 const right = "\x1b[C"
 const left = "\x1b[D"
+const escape = "\x1b"
 
 const keys_row = 22
+const question = " Quit in the middle of the day?   y quit   n carry on"
 const paused_keys = " Paused.   space carry on   ? instructions   q quit"
 
 type Player { game: App, session: ui.Session }
@@ -357,4 +359,92 @@ test "neither box leaves scraps round it, in a window of any shape" {
   expect player.screen() == running
   player.skip_to(closing_time)
   player.expect_no_scraps("Closing time")
+}
+
+test "q stops the clock and asks, and only y quits" {
+  var player = Player.at_minute(20)
+  running = player.screen()
+  before = copy player.game
+  player.press("q")
+  player.wait(14)  // Five seconds.
+  player.press("qw{right}f?\rQ")
+  player.expect_only_new_keys(running, question)
+  expect running.contains("10:20 am") and not player.session.has_quit()
+  player.press("n")
+  expect player.game == before
+  player.wait(1)
+  expect player.screen().contains("10:21 am")
+  player.press(each("QY", "qy"))
+  expect player.session.has_quit()
+}
+
+test "n, space or Esc goes back to just what was there before the question" {
+  var player = Player.at_minute(50)
+  player.press(each("", "f", " ", "?", "f ?", "{right}w"))
+  (screen, game) = (player.screen(), copy player.game)
+  player.press("q")
+  player.wait(9)
+  expect player.screen().lines()[keys_row] == question
+  player.press(each("n", "N", " ", escape))
+  expect player.screen() == screen and player.game == game and not player.session.has_quit()
+}
+
+test "a paused player can be asked, read the instructions, be asked again and carry on" {
+  var player = Player.at_minute(50)
+  running = player.screen()
+  player.press(" wq")
+  player.press(escape)
+  player.expect_only_new_keys(running, paused_keys)
+  player.press("?q")
+  player.expect_only_new_keys(running, question)
+  player.press("n")
+  expect player.screen().contains("Marks a visitor")
+  player.press(" ")
+  expect player.screen() == running
+  player.wait(1)
+  expect player.screen().contains("10:51 am")
+}
+
+test "q quits at once before the ride opens, and at the report" {
+  var player = if each(true, false) { Player.at_opening() } else { Player.at_minute(closing_time) }
+  player.press(each("q", "Q"))
+  expect player.session.has_quit()
+}
+
+test "q asks even before a day's first frame" {
+  var player = Player.at_minute(closing_time)
+  match each("first day", "n", "r") {
+    "first day" => player = Player.at_minute(0)
+    key => player.press(key)
+  }
+
+  player.press(each("q", " q", "?q"))
+  expect player.game.frame == 0 and player.screen().contains(question)
+  expect not player.session.has_quit()
+}
+
+test "in a window that's too small, q quits at once even from the question" {
+  var player = Player.at_minute(20)
+  player.press(each("", " ", "?", "q"))
+  player.session.resize((79, 24))
+  player.press("q")
+  expect player.session.has_quit()
+}
+
+test "no one key ends the day, and the question ignores all but its answers" {
+  var player = Player.at_minute(20)
+  player.press(each("", " ", "?"))
+  for code in ' '..='~' {
+    key = "{Char(u8(code))}"
+    var slipped = Player.of(player.game)
+    slipped.press(key)
+    expect not slipped.session.has_quit()
+
+    var asked = Player.of(player.game)
+    asked.press("q")
+    before = copy asked.game
+    asked.press(key)
+    expect asked.session.has_quit() == (key is "y" | "Y")
+    expect (asked.game == before) == (key is not "n" | "N" | " ")
+  }
 }
