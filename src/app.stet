@@ -14,6 +14,7 @@ pub type Seed = Int where 0 <= it < seed_count
 // A park minute has several frames, so that the train can move smoothly.
 pub const frames_per_minute = 4
 const notice_frames = 30
+const walk_back_minutes = 8
 
 // A shorter wait than this isn't worth a switchback, which adds ten steps.
 const long_wait = 5
@@ -38,6 +39,8 @@ pub type App {
   pub readonly frame: Size = 0,
   pub readonly notice: Notice? = none,
   notice_ends: Size = 0,
+  // The minute at which the advice stops blaming a spill on the line walking back.
+  pub readonly walk_back_ends: Size = 0,
   // Those who have a long stand ahead of them, unless the ropes change.
   pub readonly will_stand: List<Ticket>,
 }
@@ -88,7 +91,12 @@ pub fn App.pass_frame(edit self) {
   @frame += 1
   if @frame >= @notice_ends { @notice = none }
   if @frame % frames_per_minute == 0 {
+    earlier_spills = @today.spills
     @today.pass_minute()
+    if @today.spills > earlier_spills and not @today.line.is_jammed() {
+      @walk_back_ends = @today.minute + walk_back_minutes
+    }
+
     @will_stand = forecast(@today)
   }
 }

@@ -55,6 +55,7 @@ fn SideBySide.compare(self) {
   check_colors(drawing, @park, starred, if @game.notice is none { [] } else { @sealed_in })
   advice = dashboard.advice(@game).0
   check_advice(advice, drawing.text())
+  check_spill_advice(@game, @park)
   if advice.contains("Unhook the switchbacks") { check_unhooking(@park) }
 }
 
@@ -130,6 +131,17 @@ fn check_advice(advice: Str, drawing: Str) {
   for mark in ["!", "*", "#"] {
     if advice.contains("marked {mark}") { expect drawing.contains(mark) }
     if advice == "All is well." { expect not drawing.contains(mark) }
+  }
+}
+
+fn check_spill_advice(game: App, park: Park) {
+  (advice, style) = dashboard.advice(game)
+  if game.notice is not none {
+    expect advice.starts_with("Refused") or advice == "The fence doesn't unhook."
+  } else if park.spill_advice() is some(expected) {
+    expect advice == expected and style.color == :red
+  } else {
+    expect not advice.contains("spill") and park.spilled_at.last()?.0 != park.minute
   }
 }
 

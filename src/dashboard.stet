@@ -59,8 +59,10 @@ pub fn advice(game: App) -> (Text, Style) {
   today = game.today
   marks = today.line.visitors.map(each => game.mark(each))
   warning = Style { color: :yellow }
-  if today.line.visitors.any(each => each.square == entrance and each.is_standing) {
+  if today.line.is_jammed() {
     ("The entrance is jammed! Whoever comes now spills onto the midway.", Style { color: :red })
+  } else if today.minute < game.walk_back_ends {
+    ("Someone spilled, because the line walked back through the entrance.", Style { color: :red })
   } else if marks.has(:will_stand) {
     ("Those marked * will have to stand. Hook a rope in front of the first of them.", warning)
   } else if marks.has(:overtaken) {

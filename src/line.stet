@@ -65,6 +65,11 @@ pub fn Line.admit(edit self, ticket: Ticket) -> Bool {
   true
 }
 
+// Someone is standing on the entrance, and not just passing over it.
+pub fn Line.is_jammed(self) -> Bool {
+  @visitors.any(visitor => visitor.square == entrance and visitor.is_standing)
+}
+
 // Removes and returns the visitor at the gate, if there is one.
 pub fn Line.take_from_gate(edit self) -> Visitor? {
   claim (result is none) == every each in old @visitors { each.square != gate }

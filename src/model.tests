@@ -22,6 +22,8 @@ pub data Park {
   // In order of boarding.
   riders: List<Guest> = [],
   spills: Int = 0,
+  // What the clock showed after each spill, and whether the guest on the entrance was standing.
+  spilled_at: List<(Int, Bool)> = [],
   // How many rode on each train that has left.
   trains: List<Int> = [],
 }
@@ -105,7 +107,25 @@ fn Park.resent(edit self, routes: Routes) {
 
 fn Park.arrive(edit self) {
   number = @due.count(minute => minute < @minute)
-  if @is_free(way_in) { @waiting.push(Guest { number, square: way_in }) } else { @spills += 1 }
+  if @waiting.first_where(guest => guest.square == way_in) is some(blocker) {
+    @spills += 1
+    @spilled_at.push((@minute + 1, blocker.is_standing))
+  } else {
+    @waiting.push(Guest { number, square: way_in })
+  }
+}
+
+// What the advice has to say about spills, unless a notice is showing.
+pub fn Park.spill_advice(self) -> Text? {
+  if @waiting.any(guest => guest.square == way_in and guest.is_standing) {
+    "The entrance is jammed! Whoever comes now spills onto the midway."
+  } else if @spilled_at.any(
+    ((minute, was_standing)) => not was_standing and @minute <= minute + 7
+  ) {
+    "Someone spilled, because the line walked back through the entrance."
+  } else {
+    none
+  }
 }
 
 // Those who'd stand five minutes or more if no rope changed and nobody else came.

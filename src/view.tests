@@ -10,9 +10,13 @@ const right = "\x1b[C"
 const left = "\x1b[D"
 const escape = "\x1b"
 
+const advice_row = 20
 const keys_row = 22
 const question = " Quit in the middle of the day?   y quit   n carry on"
 const paused_keys = " Paused.   space carry on   ? instructions   q quit"
+const walked_back = " Someone spilled, because the line walked back through the entrance."
+const jammed = " The entrance is jammed! Whoever comes now spills onto the midway."
+const starred = " Those marked * will have to stand. Hook a rope in front of the first of them."
 
 type Player { game: App, session: ui.Session }
 
@@ -447,4 +451,82 @@ test "no one key ends the day, and the question ignores all but its answers" {
     expect asked.session.has_quit() == (key is "y" | "Y")
     expect (asked.game == before) == (key is not "n" | "N" | " ")
   }
+}
+
+// Hooks the first switchback at opening, and unhooks it at this minute, while it's in use.
+fn Player.unhooking_at(minute: Int) -> Player {
+  var player = Player.at_minute(0)
+  player.press("w")
+  player.skip_to(minute)
+  player.press("w")
+  player
+}
+
+// Lets a minute pass for each of these counts, which are the spills so far.
+fn Player.expect_advice(edit self, advice: Str, spills: [Int]) {
+  for count in spills {
+    @wait(1)
+    expect @screen().lines()[advice_row] == advice and @game.today.spills == count
+  }
+}
+
+test "a spill behind a line that walks back is explained until seven minutes after the last" {
+  var player = Player.unhooking_at(34)
+  player.expect_advice(walked_back, [1, 2, 2, 2, 2, 2, 2, 2, 2])
+  player.expect_advice(starred, [2])
+  expect player.screen().contains("10:44 am")
+}
+
+test "a spill behind someone who's standing gets the warning of a jam" {
+  var player = Player.unhooking_at(33)
+  player.expect_advice(jammed, [1])
+  player.expect_advice(walked_back, [2; 8])
+  player.expect_advice(starred, [2])
+  expect player.screen().contains("10:43 am")
+}
+
+test "on a day when no rope changes, no spill is blamed on walking back" {
+  var player = Player.at_minute(102)
+  player.expect_advice(jammed, [1, 2, 3, 4, 5, 6, 7, 8, 9, 10])
+  player.expect_advice(starred, [10])
+  expect player.screen().contains("11:53 am")
+
+  player = Player.at_minute(0)
+  for minute in 0..closing_time {
+    player.skip_to(minute)
+    expect not player.screen().contains("walked back")
+  }
+}
+
+test "the count runs on behind a notice" {
+  var player = Player.unhooking_at(34)
+  player.wait(1)
+
+  // The rope above the tenth post would seal in those to the left of it.
+  expect player.game.today.line.visitors.count(each => each.square.column < 10) == 4
+  (keys, notice) = each(
+    ("{left}s", " The fence doesn't unhook."),
+    ("{right.repeat(9)}w", " Refused: that would seal in 4 visitors."),
+  )
+  player.press(keys)
+  player.expect_advice(notice, [2; 7])
+  player.expect_advice(walked_back, [2])
+  player.expect_advice(starred, [2])
+}
+
+test "the count waits while the clock is stopped" {
+  var player = Player.unhooking_at(34)
+  player.wait(2)
+  player.press(each(" ", "?", "q"))
+  player.wait(10)
+  player.press(" ")
+  player.expect_advice(walked_back, [2; 7])
+  player.expect_advice(starred, [2])
+}
+
+test "a new day starts with no spill to explain" {
+  var player = Player.unhooking_at(34)
+  player.skip_to(closing_time)
+  player.press(each("n", "r"))
+  player.expect_advice(" All is well.", [0])
 }
