@@ -40,8 +40,8 @@ costs 2, and a grievance costs 1.
 ## What's proved
 - **Ropes.** No visitor is ever sealed in, and the entrance always has a way to the ride. A rope change
   inside the fence is refused just when it would break that, and then the day stays as it was. Otherwise
-  just the one rope on that side of the attendant's post changes. No rope changes during a pause or
-  after closing.
+  just the one rope on that side of the attendant's post changes. No rope changes while the clock is
+  stopped or after closing.
 - **Walking.** In each minute, everyone who doesn't board either stands or takes one step along a
   shortest open way, never through a rope. They stand only if each such step is taken, by someone who's
   standing too or who arrived earlier. Two never share a square.
@@ -58,24 +58,37 @@ costs 2, and a grievance costs 1.
 - **Grievances** are exactly the pairs of riders who boarded in the opposite order from their arrival,
   and the worst case is a rider who saw the most later arrivals board first. Cutting ahead of someone
   who's still in line at closing isn't counted.
-- **The clock.** Just one minute passes every few frames until closing time, and none during a pause.
+- **The clock.** Just one minute passes every few frames until closing time.
   Nothing but the clock and the ropes changes a day, and the forecast behind `*` is never out of date.
   What that forecast says is only tested.
+- **Stopping.** While the game is paused, shows the instructions or asks about quitting, the day and
+  the attendant stay just as they are. That the key which stops it changes nothing else is only tested.
+- **Quitting.** From the ride's opening until it closes, in a window that's large enough, the game quits
+  only at a `y` to the question, which only a `q` brings up, and no key starts a new day. That leaves out
+  Ctrl-C and signals, which always end it. Reading the keys, and that `y` does quit, are only tested.
+- **Spills.** In any minute in which someone spills, the advice is the warning of a jam if the visitor on
+  the entrance is standing, and otherwise the line about walking back. That line lasts for seven more
+  minutes, behind any jam, and shows at no other time. All this leaves out the times when there's a
+  refusal or the notice about the fence. That those show and then go away is only tested.
 
 src/minute.stet and src/turn.stet say exactly what a minute does. The proofs stop at the game's state:
-they don't cover how it's drawn, scored or reported, the line of advice, which key does what, when a
-frame is due, or when a new day is started.
+they don't cover how it's drawn, scored or reported, the rest of the advice, what the other keys do, or
+when a frame is due.
 
 ## What's only tested
 - Whole days of random rope changes are played beside a plain model, src/model.tests. After every move
   they compare who's marked `*`, which of two equally short steps is taken, whom a refusal names, the
-  score, the tallies, the drawn ropes, and the visitors with their colors, and at closing time the
-  report. They check the proved rules of a day again too.
+  score, the tallies, the drawn ropes, the visitors with their colors and the advice about spills, and
+  at closing time the report. They check the proved rules of a day again too.
 - On those days, the advice names only marks that are on the screen, and unhooking when it says to
   gives nobody a long stand.
-- On other random days, the header, the advice and the report fit whole in a window of 80 by 24.
+- On other random days, the header, the advice and the report fit whole in a window of 80 by 24, and
+  the report leaves no scraps of words round it.
+- Every printable key is tried in the middle of a day: running, paused, at the instructions and at the
+  question about quitting.
 - Examples cover the stars, on both sides of each threshold, a tie for the worst case, the timetable, the
-  keys, the speed of the clock and the rest of the screen. No colors but the visitors' are checked.
+  keys, the speed of the clock and the rest of the screen. No colors are checked but the visitors',
+  and the red of the advice about spills.
 - That it takes skill: on sample days, no fixed number of switchbacks earns more than two stars, and
   following the advice above earns five, for a player who takes no time to run between posts.
 

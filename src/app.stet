@@ -3,7 +3,7 @@
 import ./boarding { Ticket }
 import ./day { Day, allows, is_next_minute, is_rehooked }
 import ./line { Refusal }
-import ./pen { Direction }
+import ./pen { Direction, entrance }
 import ./post { Post }
 import ./timetable { Timetable }
 import ./visitor { Visitor }
@@ -48,11 +48,15 @@ pub type App {
   claim @will_stand == forecast(@today)
   // Only the ropes and the clock change the day.
   claim every method except [toggle_rope, pass_frame] { identical(@today, old @today) }
-  claim every method except [pass_frame] { @frame == old @frame }
+  claim every method except [pass_frame] {
+    @frame == old @frame and @walk_back_ends == old @walk_back_ends
+  }
 
 pub fn App.new(seed: Seed) -> App { App.with_timetable(seed, Timetable.for_seed(seed)) }
 
 pub fn App.with_timetable(seed: Seed, take schedule: Timetable) -> App {
+  claim result.walk_back_ends == 0
+
   today = Day.new(schedule)
   App { seed, will_stand: forecast(today), today }
 }
@@ -86,6 +90,22 @@ pub fn App.pass_frame(edit self) {
     is_next_minute(old @today, @today)
   } else {
     identical(@today, old @today)
+  }
+
+  // Just a spill behind someone who isn't standing starts the count, of that minute and seven more.
+  claim {
+    is_walked_over = any each in @today.line.visitors {
+      each.square == entrance and not each.is_standing
+    }
+
+    starts = @today.spills > old @today.spills and is_walked_over
+    @walk_back_ends == if starts { @today.minute + 8 } else { old @walk_back_ends }
+  }
+
+  // No spill goes without one of the two reasons that the advice can give.
+  claim if @today.spills > old @today.spills {
+    @today.minute < @walk_back_ends
+      or any each in @today.line.visitors { each.square == entrance and each.is_standing }
   }
 
   @frame += 1

@@ -55,6 +55,16 @@ fn walk_length(layout: Pen) -> Size {
 
 // Returns what most needs the player's attention.
 pub fn advice(game: App) -> (Text, Style) {
+  // Only a notice comes before the reason for a spill.
+  claim if game.notice is none {
+    if any each in game.today.line.visitors { each.square == entrance and each.is_standing } {
+      result.0 == "The entrance is jammed! Whoever comes now spills onto the midway."
+    } else {
+      (result.0 == "Someone spilled, because the line walked back through the entrance.")
+        == (game.today.minute < game.walk_back_ends)
+    }
+  }
+
   if game.notice is some(notice) { return (describe(notice), Style { color: :red, bold: true }) }
   today = game.today
   marks = today.line.visitors.map(each => game.mark(each))

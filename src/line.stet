@@ -67,6 +67,11 @@ pub fn Line.admit(edit self, ticket: Ticket) -> Bool {
 
 // Someone is standing on the entrance, and not just passing over it.
 pub fn Line.is_jammed(self) -> Bool {
+  claim every each in @visitors {
+    if each.square == entrance { result == each.is_standing }
+  }
+
+  proof squares_differ(@visitors)
   @visitors.any(visitor => visitor.square == entrance and visitor.is_standing)
 }
 
@@ -121,6 +126,11 @@ pub fn Line.advance(edit self) {
 proof fn tickets_differ(visitors: [Visitor]) {
   require every ticket: Ticket { holders(visitors, ticket) <= 1 }
   claim visitors.all_distinct(each => each.ticket)
+}
+
+proof fn squares_differ(visitors: [Visitor]) {
+  require have_room(visitors)
+  claim visitors.all_distinct(each => each.square)
 }
 
 // Whoever is at the gate has passed all the earlier arrivals.

@@ -34,11 +34,39 @@ table rope_key(direction: Direction) -> Char {
 // `if ui.is_pressed(…)` or `if ui.every(…)`.
 pub fn show(edit game: App) {
   claim App.pass_frame.calls.size <= 1
-  claim before App.pass_frame(now) { now.mode is :running }
-  claim before App.toggle_rope(now, _) { now.mode is :running and not now.today.is_closed() }
+  claim before App.pass_frame(now) { is_running(now) }
+  claim before App.toggle_rope(now, _) { is_running(now) and not now.today.is_closed() }
+
+  // A stopped day stays as it is, and so do the attendant and the counts behind the advice.
+  claim if not is_running(old game) and not (old game).today.is_closed() {
+    identical(game.today, old game.today)
+      and game.attendant == old game.attendant
+      and game.frame == old game.frame
+      and game.notice == old game.notice
+      and game.walk_back_ends == old game.walk_back_ends
+      and game.is_fast == old game.is_fast
+  }
+
+  // In the middle of a day, only a y to the question quits, unless the window is too small.
+  spec is_mid_day = (old game).mode is not :opening and not (old game).today.is_closed()
+  claim before ui.quit() {
+    not is_mid_day
+      or has_room returned false
+      or ((old game).is_asking_to_quit and is_typed('y') returned true)
+  }
+
+  // Only a q brings the question up, and no key swaps the day for a new one.
+  claim if game.is_asking_to_quit and not (old game).is_asking_to_quit {
+    is_typed('q') returned true
+  }
+
+  claim if is_mid_day { App.with_timetable never called }
+
+  // A ride that has opened never counts as unopened again.
+  claim if old game.mode is not :opening { game.mode is not :opening }
 
   ui.with_size((columns, rows) => {
-    if columns < screen_width or rows < screen_height { return ask_for_room() }
+    if not has_room(columns, rows) { return ask_for_room() }
     ui.canvas((edit frame) => {
       frame.put_frame((columns - screen_width) / 2, (rows - screen_height) / 2, scene(game))
     })
@@ -51,6 +79,14 @@ pub fn show(edit game: App) {
       :running => play(edit game)
     }
   })
+}
+
+spec fn is_running(game: App) -> Bool { game.mode is :running and not game.is_asking_to_quit }
+
+fn has_room(columns: Size, rows: Size) -> Bool {
+  claim result == (columns >= 80 and rows >= 24)
+
+  columns >= screen_width and rows >= screen_height
 }
 
 // The clock stops too, since the player can't see the pen.
