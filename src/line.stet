@@ -71,6 +71,7 @@ pub fn Line.is_jammed(self) -> Bool {
     if each.square == entrance { result == each.is_standing }
   }
 
+  // Only one visitor can be on the entrance, so if any there is standing, all are.
   proof squares_differ(@visitors)
   @visitors.any(visitor => visitor.square == entrance and visitor.is_standing)
 }
