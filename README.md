@@ -5,6 +5,7 @@ you run between its posts, rehooking ropes to keep everyone walking and nobody c
     stet build
     tmp/main              # a random day
     tmp/main --day 42     # the same buses each time
+    tmp/main --level 3    # start at a harder level, from 1 to 5
 
 It needs a window of at least 80 by 24. A day takes under four minutes.
 
@@ -24,7 +25,7 @@ It needs a window of at least 80 by 24. A day takes under four minutes.
 | `f` | Speed the clock up, or slow it down again |
 | space | Pause, with the pen in sight, or carry on |
 | `?` | Stop the clock, and show the instructions |
-| `n`, `r` | After closing, play the next day or this one again |
+| `n`, `r` | After closing, play the next day or this one again. After three stars, `n` goes up a level |
 | `q` | Quit. In the middle of a day it asks first, and `y` confirms |
 
 A train of six seats leaves every 16 minutes of park time, but a bus lets off a visitor every minute.

@@ -2,9 +2,11 @@
 // knows nothing about the screen.
 import ./boarding { Ticket }
 import ./day { Day, allows, is_next_minute, is_rehooked }
+import ./level { Level, level_after }
 import ./line { Refusal }
 import ./pen { Direction, entrance }
 import ./post { Post }
+import ./score
 import ./timetable { Timetable }
 import ./visitor { Visitor }
 
@@ -29,6 +31,7 @@ pub type Mark = standing | will_stand | overtaken | plain
 
 pub type App {
   pub readonly seed: Seed,
+  pub readonly level: Level,
   pub readonly today: Day,
   pub readonly attendant: Post = Post { column: 1, row: 1 },
   pub mode: Mode = :running,
@@ -52,16 +55,20 @@ pub type App {
     @frame == old @frame and @walk_back_ends == old @walk_back_ends
   }
 
-pub fn App.new(seed: Seed) -> App { App.with_timetable(seed, Timetable.for_seed(seed)) }
+pub fn App.new(seed: Seed, level: Level = 1) -> App {
+  App.with_timetable(seed, Timetable.for_seed(seed), level)
+}
 
-pub fn App.with_timetable(seed: Seed, take schedule: Timetable) -> App {
+pub fn App.with_timetable(seed: Seed, take schedule: Timetable, level: Level = 1) -> App {
   claim result.walk_back_ends == 0
 
   today = Day.new(schedule)
-  App { seed, will_stand: forecast(today), today }
+  App { seed, level, will_stand: forecast(today), today }
 }
 
-pub fn App.next_day(self) -> App { App.new((@seed + 1) % seed_count) }
+pub fn App.next_level(self) -> Level { level_after(@level, score.stars(@today)) }
+
+pub fn App.next_day(self) -> App { App.new((@seed + 1) % seed_count, @next_level()) }
 
 // The attendant ducks under ropes and squeezes past visitors, so only the fence stops them.
 pub fn App.run(edit self, direction: Direction) {

@@ -50,6 +50,20 @@ test "a day that isn't a number from 0 to 999,999 is refused" {
   expect main() == 2
 }
 
+test "--level chooses the level, which is 1 if it's left out" {
+  run_as_written()
+  level = each(none, some(1), some(5))
+  if level is some(number) { Env.arguments = ["--level", "{number}"] }
+  Stdin.after(1s, " ")
+  Stdin.after(2s, "qy")
+  expect main() == 0 and Stdout.out.contains("Level {level else 1}")
+}
+
+test "a level that isn't a number from 1 to 5 is refused" {
+  Env.arguments = ["--level", each("0", "6", "x")]
+  expect main() == 2 and Log.lines.any(line => line.contains("--level"))
+}
+
 test "a whole day ends in a report" {
   set_time_limit(120s)
   run_as_written()

@@ -143,9 +143,11 @@ fn closing_report(edit game: App) {
       for line in report.lines(game.today) { ui.label(line) }
     })
 
-    ui.label("n next day   r this day again   q quit", style: faint, align: :center)
+    // One more row would make the box tall enough to cut through the ride's name.
+    keys = "n next day at level {game.next_level()}   r this day again   q quit"
+    ui.label(keys, style: faint, align: :center)
     if is_typed('n') { game = game.next_day() }
-    if is_typed('r') { game = App.new(game.seed) }
+    if is_typed('r') { game = App.new(game.seed, game.level) }
     if is_typed('q') { ui.quit() }
   })
 }
@@ -173,6 +175,7 @@ fn scene(game: App) -> Frame {
   frame.put_frame(1, 6, scenery.bus_stop(game.today))
   frame.put_frame(1, 11, scenery.midway(game.today))
   frame.put_frame(14, 6, pen_view.draw(game))
+  frame.put(64, 6, "Level {game.level}", Style { color: :cyan })
   frame.put_frame(64, 7, dashboard.tallies(game.today))
   (advice, style) = dashboard.advice(game)
   frame.put(1, 20, advice, style)

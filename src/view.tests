@@ -1,6 +1,7 @@
 // A Session runs the view with no terminal.
 import random
 import ./app { Seed }
+import ./level { Level }
 import ./timetable { Bus, Timetable, closing_time }
 import ./post
 
@@ -32,15 +33,15 @@ fn Player.of(take game: App) -> Player {
 }
 
 // A player who has just started the program with `--day 42`, which is the day of the owner's cases.
-fn Player.at_opening() -> Player {
-  var game = App.new(42)
+fn Player.at_opening(level: Level = 1) -> Player {
+  var game = App.new(42, level)
   game.mode = :opening
   Player.of(game)
 }
 
 // One who has opened that day's ride, and touched nothing until this minute.
-fn Player.at_minute(minute: Int) -> Player {
-  var player = Player.at_opening()
+fn Player.at_minute(minute: Int, level: Level = 1) -> Player {
+  var player = Player.at_opening(level)
   player.press(" ")
   player.skip_to(minute)
   player
@@ -153,9 +154,10 @@ test "the report comes at closing time, and stays until a day is chosen" {
   player.skip_to(closing_time)
   player.press("wasd{up}{left} \r")
   expect player.screen().contains("Riders served                8 of 8") and player.way() == 11
-  (key, seed) = each(("r", 1), ("n", 2))
+  (key, seed, level) = each(("r", 1, 1), ("n", 2, 2))
   player.press(key)
-  expect player.game == App.new(Seed(seed)) and not player.screen().contains("Closing time")
+  expect player.game == App.new(Seed(seed), Level(level))
+  expect not player.screen().contains("Closing time")
 }
 
 test "the worst case of cutting is shown whole, even for a long name late in the day" {
@@ -529,4 +531,39 @@ test "a new day starts with no spill to explain" {
   player.skip_to(closing_time)
   player.press(each("n", "r"))
   player.expect_advice(" All is well.", [0])
+}
+
+test "after a day of one star, n and r both keep the level" {
+  var player = Player.at_minute(0)
+  player.expect_whole(["Level 1"])
+  player.skip_to(closing_time)
+  player.expect_whole(["Score                      262 of 567", "★☆☆☆☆", "n next day at level 1"])
+  (key, seed) = each(("r", 42), ("n", 43))
+  player.press(key)
+  expect player.game == App.new(Seed(seed), 1)
+}
+
+// A player at the report of a day with just three stars: seven rode happily, and two came too late.
+fn Player.with_three_stars(level: Level) -> Player {
+  schedule = Timetable { strollers: [0, 20, 40, 60, 80, 100, 120, 598, 599] }
+  var player = Player.of(App.with_timetable(42, schedule, level))
+  player.skip_to(closing_time)
+  player.expect_whole(["★★★☆☆"])
+  player
+}
+
+test "after three stars, n goes up a level, to 5 at most" {
+  (level, next) = each((1, 2), (4, 5), (5, 5))
+  var player = Player.with_three_stars(Level(level))
+  player.expect_whole(["n next day at level {next}   r this day again   q quit"])
+  player.press("n")
+  player.expect_whole(["Level {next}"])
+  expect player.game == App.new(43, Level(next))
+}
+
+test "after three stars, r keeps the level" {
+  level = Level(each(1, 3))
+  var player = Player.with_three_stars(level)
+  player.press("r")
+  expect player.game == App.new(42, level)
 }
