@@ -4,6 +4,7 @@ import ./boarding { Ticket }
 import ./day { Day, allows, is_next_minute, is_rehooked }
 import ./level { Level, level_after }
 import ./line { Refusal }
+import ./mishap
 import ./pen { Direction, entrance }
 import ./post { Post }
 import ./score
@@ -56,7 +57,8 @@ pub type App {
   }
 
 pub fn App.new(seed: Seed, level: Level = 1) -> App {
-  App.with_timetable(seed, Timetable.for_seed(seed), level)
+  schedule = Timetable { ..Timetable.for_seed(seed), mishaps: mishap.for_day(seed, level) }
+  App.with_timetable(seed, schedule, level)
 }
 
 pub fn App.with_timetable(seed: Seed, take schedule: Timetable, level: Level = 1) -> App {

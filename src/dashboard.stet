@@ -1,7 +1,8 @@
-// The words and numbers around the pen: the clock, the tallies and a line of advice.
+// The words and numbers around the pen: the clock, the tallies, the mishaps and a line of advice.
 import extra/tui { Frame, Style }
 import ./app { App, Notice }
 import ./day { Day, seats }
+import ./mishap { Mishap }
 import ./pen { Pen, entrance }
 import ./score
 import ./timetable { closing_time }
@@ -51,6 +52,19 @@ fn warning_if_any(count: Int) -> Style {
 
 fn walk_length(layout: Pen) -> Size {
   layout.distances.get(entrance) else panic("the entrance always has a way to the ride")
+}
+
+// Returns the line that warns of mishaps, which is empty if none is announced.
+pub fn announcement(today: Day) -> Text {
+  today.timetable.announced(today.minute).map(announce).join("   ")
+}
+
+fn announce(coming: Mishap) -> Text {
+  times = "{clock(coming.starts)} to {clock(coming.ends())}"
+  match coming.kind {
+    :cleanup(square) => "Cleanup in column {square.column + 1}, {times}."
+    :held_train => "Train held {times}."
+  }
 }
 
 // Returns what most needs the player's attention.

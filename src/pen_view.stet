@@ -1,6 +1,7 @@
-// Draws the pen: its ropes, the way through it, the visitors and the attendant.
+// Draws the pen: its ropes, the way through it, any cleanup, the visitors and the attendant.
 import extra/tui { Frame, Style }
 import ./app { App, Mark }
+import ./day { Day }
 import ./pen { Direction, Pen, Square, columns, entrance, gate, rows }
 import ./post { Post }
 import ./visitor { Mood, Visitor }
@@ -30,6 +31,8 @@ pub table mood_style(mood: Mood) -> Style {
 }
 
 pub const attendant_style = Style { color: :cyan, bold: true, reverse: true }
+pub const mishap_style = Style { color: :yellow, bold: true }
+pub const cleanup_mark = "▼▼▼"
 
 pub fn draw(game: App) -> Frame {
   var frame = Frame.new((width, height))
@@ -37,6 +40,7 @@ pub fn draw(game: App) -> Frame {
   draw_fence(edit frame)
   draw_ropes(edit frame, layout)
   draw_way(edit frame, layout)
+  draw_cleanup(edit frame, game.today)
   for each in game.today.line.visitors { draw_visitor(edit frame, game, each) }
   put_at_post(edit frame, game.attendant, "@", attendant_style)
   frame
@@ -89,6 +93,15 @@ fn arrow(from: Square, to: Square) -> Str {
     if to.column > from.column { "→" } else { "←" }
   } else {
     if to.row > from.row { "↓" } else { "↑" }
+  }
+}
+
+// The mark is on the fence above the square, since a visitor takes up all of the square itself.
+fn draw_cleanup(edit frame: Frame, today: Day) {
+  for coming in today.timetable.announced(today.minute) {
+    :cleanup(square) = coming.kind else continue
+    (x, y) = corner(square)
+    frame.put(x + 1, y, cleanup_mark, mishap_style)
   }
 }
 

@@ -1,5 +1,7 @@
-// When visitors come. The entrance lets one through each minute, so a bus of 30 takes half an hour.
+// When visitors come, and when things go wrong. The entrance lets one visitor through each minute,
+// so a bus of 30 takes half an hour.
 import random
+import ./mishap { Mishap }
 
 // Time is counted in park minutes since opening. A visitor walks one square in each.
 pub const closing_time = 600
@@ -11,6 +13,8 @@ pub data Timetable {
   buses: List<Bus> = [],
   // The minutes at which someone strolls up alone.
   strollers: List<Int> = [],
+  // In the order that they start.
+  mishaps: List<Mishap> = [],
 }
 
 const first_bus_arrives = 30
@@ -52,4 +56,9 @@ pub fn Timetable.next_bus(self, minute: Int) -> Bus? {
 
 pub fn Timetable.has_arrival(self, minute: Int) -> Bool {
   @bus_unloading(minute) is not none or @strollers.has(minute)
+}
+
+// Returns the mishaps that the player has been warned of, and that aren't over.
+pub fn Timetable.announced(self, minute: Int) -> List<Mishap> {
+  @mishaps.filter(each => each.is_announced(minute))
 }

@@ -11,6 +11,8 @@ const right = "\x1b[C"
 const left = "\x1b[D"
 const escape = "\x1b"
 
+const fence_row = 6
+const announcement_row = 19
 const advice_row = 20
 const keys_row = 22
 const question = " Quit in the middle of the day?   y quit   n carry on"
@@ -566,4 +568,64 @@ test "after three stars, r keeps the level" {
   var player = Player.with_three_stars(level)
   player.press("r")
   expect player.game == App.new(42, level)
+}
+
+// The column whose square is marked for a cleanup, counting the entrance as 1.
+fn Player.marked_column(edit self) -> Int? {
+  (before, some(after)) = @screen().lines()[fence_row].cut_text("▼▼▼") else return none
+  expect not after.contains("▼") and before.char_count() % 4 == 3
+  (before.char_count() - 11) / 4
+}
+
+fn Player.announcement(edit self) -> Text { @screen().lines()[announcement_row].trim() }
+
+test "buses and strollers are the same at every level" (seed: Seed, level: Level) {
+  expect Timetable { ..App.new(seed, level).today.timetable, mishaps: [] }
+    == App.new(seed).today.timetable
+}
+
+test "a cleanup is announced and marked from 30 minutes before it until it's over" {
+  var player = Player.at_minute(29, level: 2)
+  expect player.announcement() == "" and player.marked_column() is none
+  for minute in 30..120 {
+    player.skip_to(minute)
+    expect player.announcement() == "Cleanup in column 4, 11:00 am to 12:00 pm."
+    expect player.marked_column() == 4
+  }
+
+  player.skip_to(120)
+  expect player.announcement() == "" and player.marked_column() is none
+}
+
+// What the screen has to announce on day 19: the lowest level with it, the first and last minutes,
+// the marked column and the words.
+const warnings: List<(Int, Int, Int, Int?, Text)> = [
+  (2, 30, 119, 11, "Cleanup in column 11, 11:00 am to 12:00 pm."),
+  (3, 130, 175, none, "Train held 12:40 pm to 12:56 pm."),
+  (3, 210, 299, 4, "Cleanup in column 4, 2:00 pm to 3:00 pm."),
+  (4, 290, 335, none, "Train held 3:20 pm to 3:36 pm."),
+  (4, 330, 419, 7, "Cleanup in column 7, 4:00 pm to 5:00 pm."),
+  (5, 420, 509, 10, "Cleanup in column 10, 5:30 pm to 6:30 pm."),
+  (5, 450, 495, none, "Train held 6:00 pm to 6:16 pm."),
+]
+
+test "in every minute at every level, just the mishaps that are due can be read whole" {
+  set_time_limit(120s)
+  level = Level(each(1..=5))
+  var player = Player.of(App.new(19, level))
+  for minute in 0..closing_time {
+    player.skip_to(minute)
+    due = warnings.filter(it => it.0 <= level and it.1 <= minute <= it.2)
+    expect player.announcement() == due.map(it => it.4).join("   ")
+    expect player.marked_column() == due.filter_map(it => it.3).first()
+  }
+}
+
+test "from 5:30 through 6:15 at level 5, a cleanup and a held train are both announced" {
+  var player = Player.at_minute(0, level: 5)
+  for minute in 450..=495 {
+    player.skip_to(minute)
+    expect player.announcement()
+      == "Cleanup in column 3, 5:30 pm to 6:30 pm.   Train held 6:00 pm to 6:16 pm."
+  }
 }
