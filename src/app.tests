@@ -21,7 +21,7 @@ type SideBySide {
 fn SideBySide.new(take game: App) -> SideBySide {
   schedule = game.today.timetable
   by_bus = schedule.buses.flat_map(bus => List.filled_by(bus.passengers, at => bus.arrives + at))
-  park = Park { ropes: game.today.line.pen.ropes, due: schedule.strollers + by_bus }
+  park = Park.new(game.today.line.pen.ropes, schedule.strollers + by_bus, game.level)
   SideBySide { game, park }
 }
 
@@ -199,8 +199,8 @@ fn SideBySide.pass_minute(edit self) {
 }
 
 // Plays a whole day, and tries a rope about once in `pace` minutes.
-fn play_at_random(seed: Seed, pace: Int) -> Day {
-  var both = SideBySide.new(App.new(seed)), rng = random.new(seed)
+fn play_at_random(seed: Seed, level: Level, pace: Int) -> Day {
+  var both = SideBySide.new(App.new(seed, level)), rng = random.new(seed)
   for _ in 0..600 {
     if rng.below(pace) == 0 {
       // The top rows are chosen most, since that's where the visitors are.
@@ -223,14 +223,14 @@ table Pace | minutes: Int {
   calm     | 20
 }
 
-test "the game agrees with a plain park all day" (seed: Seed, pace: Pace) {
+test "the game agrees with a plain park all day" (seed: Seed, level: Level, pace: Pace) {
   set_time_limit(120s)
-  _ = play_at_random(seed, pace.minutes)
+  _ = play_at_random(seed, level, pace.minutes)
 }
 
 test "such a day can have spills, cutting and riders in every mood" {
   set_time_limit(120s)
-  today = play_at_random(3, Pace.busy.minutes)
+  today = play_at_random(3, 1, Pace.busy.minutes)
   expect today.spills > 0 and today.boarding.grievances > 0
   expect Mood.all.all(mood => score.riders_in(today, mood) > 0)
 }

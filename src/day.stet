@@ -67,15 +67,15 @@ pub fn Day.pass_minute(edit self) {
   proof all_are_stayers(moved, @arrivals)
   if @timetable.has_arrival(@minute) { @arrive() }
   @minute += 1
-  if @minute % minutes_between_trains == 0 or @is_closed() {
-    @departed.push(replace(edit @loading, []))
-  }
+  is_train_due = @minute % minutes_between_trains == 0 and not @timetable.is_train_held(@minute)
+  if is_train_due or @is_closed() { @departed.push(replace(edit @loading, [])) }
 }
 
-// Returns how many more minutes each visitor will stand if the ropes stay as they are and nobody
-// else comes. Those who won't stand at all are left out.
+// Returns how many more minutes each visitor will stand if the ropes stay as they are, nobody
+// else comes and no other mishap is announced. Those who won't stand at all are left out.
 pub fn Day.waits_ahead(self) -> Map<Ticket, Int> {
-  var future = Day { ..self, timetable: Timetable {} }, waits = Map<Ticket, Int>()
+  known = Timetable { mishaps: @timetable.announced(@minute) }
+  var future = Day { ..self, timetable: known }, waits = Map<Ticket, Int>()
   while not future.line.visitors.is_empty() and not future.is_closed() {
     future.pass_minute()
     for each in future.line.visitors {

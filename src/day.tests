@@ -1,3 +1,4 @@
+import ./mishap { Mishap }
 import ./timetable { Bus }
 
 fn day_with_bus(arrives: Int, passengers: Int) -> Day {
@@ -74,4 +75,24 @@ test "the forecast says who will stand and for how long, and a switchback clears
   day.run_until(13)
   day.toggle_switchback(1)
   expect day.waits_ahead().is_empty()
+}
+
+test "a held train keeps its riders, goes on filling and leaves in place of the next" {
+  held = Mishap { kind: :held_train, starts: 32 }
+  var day = Day.new(Timetable { strollers: [10, 11, 25], mishaps: [held] })
+  day.run_until(32)
+  expect day.departed.size == 1 and day.loading.size == 2
+  day.run_until(47)
+  expect day.departed.size == 1 and day.loading.size == 3
+  day.run_until(64)
+  expect day.departed.map(train => train.size) == [0, 3, 0]
+}
+
+test "the forecast allows for a held train only once it's announced" {
+  held = Mishap { kind: :held_train, starts: 48 }
+  var day = Day.new(Timetable { buses: [Bus { arrives: 4, passengers: 13 }], mishaps: [held] })
+  day.run_until(17)
+  unwarned = day.waits_ahead()[12]
+  day.run_until(18)
+  expect day.waits_ahead()[12] == unwarned + 16
 }

@@ -28,9 +28,10 @@ spec fn boarded(was: Day, now: Day) -> Bool {
   }
 }
 
-// The train leaves with those who are seated, every 16 minutes and at closing time.
+// The train leaves with those who are seated, every 16 minutes unless it's held, and at closing
+// time.
 spec fn ran_trains(was: Day, now: Day, seated: [Mood]) -> Bool {
-  if now.minute % 16 == 0 or now.minute == 600 {
+  if (now.minute % 16 == 0 and not was.timetable.is_train_held(now.minute)) or now.minute == 600 {
     was.departed.is_prefix_of(now.departed)
       and now.departed.size == was.departed.size + 1
       and now.departed[was.departed.size] == seated

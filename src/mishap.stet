@@ -44,3 +44,5 @@ pub fn Mishap.ends(self) -> Int {
 pub fn Mishap.is_announced(self, minute: Int) -> Bool {
   @starts - warning_minutes <= minute < @ends()
 }
+
+pub fn Mishap.is_under_way(self, minute: Int) -> Bool { @starts <= minute < @ends() }

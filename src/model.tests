@@ -16,6 +16,8 @@ pub data Park {
   ropes: Set<Rope>,
   // The minutes at which someone comes.
   due: List<Int>,
+  // The minutes at which a train is held.
+  holds: List<Int>,
   minute: Int = 0,
   // In order of arrival.
   waiting: List<Guest> = [],
@@ -26,6 +28,17 @@ pub data Park {
   spilled_at: List<(Int, Bool)> = [],
   // How many rode on each train that has left.
   trains: List<Int> = [],
+}
+
+// The minutes since opening at this time on the clock.
+fn at_time(hour: Int, minute: Int) -> Int { (hour + 2) % 12 * 60 + minute }
+
+pub fn Park.new(take ropes: Set<Rope>, take due: List<Int>, level: Int) -> Park {
+  var holds = List<Int>()
+  if level >= 3 { holds.push(at_time(12, 40)) }
+  if level >= 4 { holds.push(at_time(3, 20)) }
+  if level >= 5 { holds.push(at_time(6, 0)) }
+  Park { ropes, due, holds }
 }
 
 // What the ropes allow, worked out once so that a forecast needn't repeat it.
@@ -59,7 +72,7 @@ fn Park.pass_minute_on(edit self, routes: Routes) {
   @resent(routes)
   if @due.has(@minute) { @arrive() }
   @minute += 1
-  if @minute % 16 == 0 or @minute == 600 { @trains.push(@seated()) }
+  if (@minute % 16 == 0 and not @holds.has(@minute)) or @minute == 600 { @trains.push(@seated()) }
 }
 
 fn Park.seated(self) -> Int { @riders.size - @trains.sum() }
@@ -128,10 +141,11 @@ pub fn Park.spill_advice(self) -> Text? {
   }
 }
 
-// Those who'd stand five minutes or more if no rope changed and nobody else came.
+// Those who'd stand five minutes or more if no rope changed, nobody else came and the only mishaps
+// were those that have been announced.
 pub fn Park.starred(self) -> List<Int> {
   routes = Routes.new(@ropes)
-  var future = Park { ..self, due: [] }
+  var future = Park { ..self, due: [], holds: @holds.filter(time => time <= @minute + 30) }
   while future.minute < 600 and not future.waiting.is_empty() { future.pass_minute_on(routes) }
   stood = Map.of(future.riders + future.waiting, guest => (guest.number, guest.stood))
   @waiting.filter(guest => stood[guest.number] - guest.stood >= 5).map(guest => guest.number)

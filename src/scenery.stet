@@ -2,7 +2,7 @@
 import extra/tui { Frame, Style }
 import ./app { App, frames_per_minute }
 import ./day { Day, Train, minutes_between_trains, seats }
-import ./pen_view { face, mood_style }
+import ./pen_view { face, mishap_style, mood_style }
 
 // The height of the track in each column. Trains leave the station to the left.
 const track = "00001122333322110000112222110000011223333332222111100000000000000000000000000000"
@@ -23,9 +23,12 @@ pub fn coaster(game: App) -> Frame {
   draw_track(edit frame)
   frame.put(station_column, 1, "▗▄▄▄ THE WHIP ▄▄▄▖", Style { color: :cyan })
 
+  is_held = game.today.timetable.is_train_held(game.today.minute)
+  if is_held { frame.put(station_column + 7, 2, "HELD", mishap_style) }
+
   // As a train leaves, the next hurries in from the right.
   since_departure = game.frame % (minutes_between_trains * frames_per_minute)
-  if game.today.departed.last() is some(train) {
+  if not is_held and game.today.departed.last() is some(train) {
     draw_train(edit frame, station_column - 3 * since_departure, train)
     draw_train(edit frame, station_column + max(21 - 3 * since_departure, 0), game.today.loading)
   } else {

@@ -1,3 +1,4 @@
+import ./mishap
 import ./timetable { Bus, Timetable }
 
 // The game at this minute of a day with one bus of 40, which arrives at minute 20.
@@ -22,4 +23,23 @@ test "everyone who has spilled is on the midway" {
   today = game_at(70).today
   crowd = midway(today).text()
   expect today.spills == 16 and crowd.count("o") + crowd.count("ö") == 16
+}
+
+test "a held train waits in the station for every frame of the 16 minutes, and then leaves" {
+  held = mishap.Mishap { kind: :held_train, starts: 32 }
+  var game = App.with_timetable(1, Timetable { strollers: [0, 10], mishaps: [held] })
+  while game.today.minute < 31 { game.pass_frame() }
+  waiting = coaster(game).text()
+  expect waiting.contains(":) └┘ └┘ └┘ └┘ └┘") and not waiting.contains("HELD")
+  while game.today.minute < 32 { game.pass_frame() }
+  while game.today.minute < 48 {
+    picture = coaster(game).text().lines()
+    expect picture[2].ends_with("HELD") and picture[3] == waiting.lines()[3]
+    expect picture.join("").count(":)") == 1
+    game.pass_frame()
+  }
+
+  for _ in 0..8 { game.pass_frame() }
+  left = coaster(game).text()
+  expect left.contains("└┘ └┘ └┘ └┘ └┘ └┘") and left.contains(":)") and not left.contains("HELD")
 }

@@ -62,3 +62,7 @@ pub fn Timetable.has_arrival(self, minute: Int) -> Bool {
 pub fn Timetable.announced(self, minute: Int) -> List<Mishap> {
   @mishaps.filter(each => each.is_announced(minute))
 }
+
+pub fn Timetable.is_train_held(self, minute: Int) -> Bool {
+  @mishaps.any(each => each.kind is :held_train and each.is_under_way(minute))
+}

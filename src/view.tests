@@ -629,3 +629,20 @@ test "from 5:30 through 6:15 at level 5, a cleanup and a held train are both ann
       == "Cleanup in column 3, 5:30 pm to 6:30 pm.   Train held 6:00 pm to 6:16 pm."
   }
 }
+
+// Returns the number at the end of the row on which this tally is shown.
+fn Player.tally(edit self, label: Str) -> Int? {
+  row = try @screen().lines().first_where(line => line.contains("{label} "))
+  (try row.words().last()).to_int()
+}
+
+test "the held train at level 3 is foreseen by *, and leaves 16 minutes late" {
+  (level, stars, riders, empty_seats) = each((3, 1, 47, 13), (2, 0, 48, 18))
+  var player = Player.at_minute(159, Level(level))
+  expect player.tally("In line") == 1
+  expect pen_view.draw(player.game).text().count("*") == stars
+  player.skip_to(175)
+  expect player.tally("Riders") == riders
+  player.skip_to(176)
+  expect player.tally("Empty seats") == empty_seats
+}
