@@ -1,4 +1,4 @@
-// The visitors in the pen, how they move, and which rope changes they allow.
+// The visitors in the pen, how they move, and which rope changes and closings they allow.
 import ./boarding { Ticket }
 import ./pen { Pen, Rope, Square, entrance, gate }
 import ./turn { had_a_turn, is_held_up, is_passed_by, noted_passers, steps_left, stepped_or_stood }
@@ -11,6 +11,8 @@ pub type Line { pub readonly pen: Pen, pub readonly visitors: List<Visitor> }
   // Nobody is sealed in, and nor would a newcomer be.
   claim every each in @visitors { @pen.has_way_from(each.square) }
   claim @pen.has_way_from(entrance)
+  // Nobody is on a closed square.
+  claim every each in @visitors { @pen.closed != each.square }
   claim have_room(@visitors)
   claim every ticket: Ticket { holders(@visitors, ticket) <= 1 }
   claim every each in @visitors {
@@ -50,6 +52,31 @@ pub fn Line.toggle(edit self, rope: Rope) {
 
   if not changed.has_way_from(entrance) { fail Refusal.entrance }
   @pen = changed
+}
+
+// Closes a square. Returns false, and changes nothing, if someone is on it or it would seal anyone
+// in.
+pub fn Line.close(edit self, square: Square) -> Bool {
+  spec wanted = (old @pen).with_closed(square)
+  claim result
+    == (wanted.has_way_from(entrance)
+      and every each in @visitors { each.square != square and wanted.has_way_from(each.square) })
+  claim identical(@pen, if result { wanted } else { old @pen })
+  claim @visitors == old @visitors
+
+  if is_taken(@visitors, square) { return false }
+  changed = @pen.with_closed(square)
+  if not changed.has_way_from(entrance) { return false }
+  if not @visitors.all(visitor => changed.has_way_from(visitor.square)) { return false }
+  @pen = changed
+  true
+}
+
+pub fn Line.reopen(edit self) {
+  claim identical(@pen.ropes, old @pen.ropes) and @pen.closed is none
+  claim @visitors == old @visitors
+
+  if @pen.closed is not none { @pen = @pen.with_closed(none) }
 }
 
 // Lets a visitor in. Returns false if someone is still in the entrance.

@@ -90,3 +90,42 @@ test "the entrance can't be cut off from the ride, even when the pen is empty" {
   expect line.toggle(:right_of(at(1, 0))) fails :entrance
   expect line == Line.new()
 }
+
+// Unhooks the two ropes beside the square under column 4.
+fn Line.open_way_round(edit self) {
+  @toggle(:right_of(at(2, 1)))
+  @toggle(:right_of(at(3, 1)))
+}
+
+test "a square that's the only way can't be closed, even when the pen is empty" {
+  var line = Line.new()
+  expect not line.close(at(3, 0)) and line == Line.new()
+}
+
+test "a square can't be closed with someone on it, and can once they've gone" {
+  var line = line_with([at(3, 0)])
+  line.open_way_round()
+  before = copy line
+  expect not line.close(at(3, 0)) and line == before
+  line.advance()
+  expect line.close(at(3, 0)) and line.pen.closed == at(3, 0)
+}
+
+test "a square can't be closed while it's a visitor's only way, though the entrance has another" {
+  var line = line_with([at(2, 0)])
+  line.open_way_round()
+  for rope in [Rope.right_of(at(1, 1)), :below(at(2, 0)), :right_of(at(1, 0))] { line.toggle(rope) }
+  expect line.pen.with_closed(at(3, 0)).has_way_from(entrance)
+  expect not line.close(at(3, 0))
+}
+
+test "visitors walk round a closed square, and that way can't be roped off until it reopens" {
+  var line = line_with([at(2, 0)])
+  line.open_way_round()
+  expect line.close(at(3, 0))
+  line.advance()
+  expect line.holder(0).square == at(2, 1)
+  expect line.toggle(:right_of(at(3, 1))) fails :visitors([0])
+  line.reopen()
+  expect line.toggle(:right_of(at(3, 1))) succeeds
+}

@@ -27,13 +27,16 @@ pub type Rope = right_of(Square) | below(Square)
 
 pub type Pen {
   pub readonly ropes: Set<Rope>,
-  // The steps from each square to the gate. A square that's sealed off has no entry.
+  // The square that's being mopped. No way leads through it.
+  pub readonly closed: Square?,
+  // The steps from each square to the gate. A square that's closed or sealed off has no entry.
   pub readonly distances: Map<Square, Size>,
 }
   // `no_way_is_shorter` and `shortest_way` show that these make the distances exact.
   claim @distances.get(gate) == 0
   claim leads_to_gate(@ropes, @distances)
-  claim every from: Square { misses_no_step(@ropes, @distances, from) }
+  claim every from: Square { misses_no_step(@ropes, @closed, @distances, from) }
+  claim if @closed is some(square) { not @distances.has(square) }
 
 // The two squares are side by side, with no rope between them.
 pub spec fn is_open(ropes: Set<Rope>, a: Square, b: Square) -> Bool {
@@ -62,24 +65,32 @@ spec fn leads_to_gate(ropes: Set<Rope>, distances: Map<Square, Size>) -> Bool {
   }
 }
 
-// If this square has a distance, so does each that's open to it, and that's at most one more.
-spec fn misses_no_step(ropes: Set<Rope>, distances: Map<Square, Size>, from: Square) -> Bool {
+// If this square has a distance, so does each that's open to it and isn't closed, and that's at
+// most one more.
+spec fn misses_no_step(
+  ropes: Set<Rope>,
+  closed: Square?,
+  distances: Map<Square, Size>,
+  from: Square,
+) -> Bool {
   every to: Square {
-    if distances.has(from) and is_open(ropes, from, to) {
+    if distances.has(from) and is_open(ropes, from, to) and closed != to {
       distances.has(to) and distances[to] <= distances[from] + 1
     }
   }
 }
 
-pub fn Pen.new(take ropes: Set<Rope>) -> Pen {
-  distances = distances_to_gate(ropes)
-  Pen { ropes, distances }
+pub fn Pen.new(take ropes: Set<Rope>, closed: Square? = none) -> Pen {
+  require closed != gate
+
+  distances = distances_to_gate(ropes, closed)
+  Pen { ropes, closed, distances }
 }
 
 // The pen as the day begins. The top row leads straight to the ride, and under it hang six
 // switchbacks, each of which is put to use by hooking one rope across that row.
 pub fn Pen.at_opening() -> Pen {
-  claim result.has_way_from(entrance)
+  claim result.has_way_from(entrance) and result.closed is none
 
   var ropes = Set<Rope>()
   for column in 0..columns - 1 {
@@ -103,14 +114,23 @@ pub fn Pen.toggled(self, rope: Rope) -> Pen {
     result.ropes.has(other) == (@ropes.has(other) != (other == rope))
   }
 
+  claim result.closed == @closed
+
   var ropes = @ropes
   if ropes.has(rope) { _ = ropes.swap_remove(rope) } else { ropes.add(rope) }
-  Pen.new(ropes)
+  Pen.new(ropes, @closed)
+}
+
+// Returns the pen with just this square closed, or with none.
+pub fn Pen.with_closed(self, closed: Square?) -> Pen {
+  claim identical(result.ropes, @ropes) and result.closed == closed
+
+  Pen.new(copy @ropes, closed)
 }
 
 pub fn Pen.has_way_from(self, square: Square) -> Bool {
   claim if result {
-    @distances.has(square) and is_way(@ropes, shortest_way(self, square))
+    @distances.has(square) and is_way(self, shortest_way(self, square))
   }
 
   @distances.has(square)
@@ -150,20 +170,22 @@ fn open_neighbors(ropes: Set<Rope>, from: Square) -> List<Square> {
 }
 
 // A breadth-first search, outward from the gate.
-fn distances_to_gate(ropes: Set<Rope>) -> Map<Square, Size> {
+fn distances_to_gate(ropes: Set<Rope>, closed: Square?) -> Map<Square, Size> {
+  proved require closed != gate
   claim result.get(gate) == 0 and leads_to_gate(ropes, result)
-  claim every from: Square { misses_no_step(ropes, result, from) }
+  claim every from: Square { misses_no_step(ropes, closed, result, from) }
+  claim if closed is some(square) { not result.has(square) }
 
   var distances = Map<Square, Size>(), steps: Size = 0
   distances[gate] = 0
   loop {
     invariant distances.get(gate) == 0 and leads_to_gate(ropes, distances)
-    invariant every _, distance in distances { distance <= steps }
+    invariant every square, distance in distances { distance <= steps and closed != square }
     invariant every from, distance in distances {
-      distance == steps or misses_no_step(ropes, distances, from)
+      distance == steps or misses_no_step(ropes, closed, distances, from)
     }
 
-    found = next_ring(ropes, distances, steps)
+    found = next_ring(ropes, distances, steps).filter(square => closed != square)
     if found.is_empty() { return distances }
     steps += 1
     set_all(edit distances, found, steps)
@@ -212,15 +234,15 @@ fn set_all(edit distances: Map<Square, Size>, squares: [Square], steps: Size) {
 }
 
 // The squares that someone could walk through in turn, ending at the gate.
-pub spec fn is_way(ropes: Set<Rope>, way: [Square]) -> Bool {
-  way.size > 0
-    and way[way.size - 1] == gate
-    and every at in 1..way.size { is_open(ropes, way[at - 1], way[at]) }
+pub spec fn is_way(pen: Pen, way: [Square]) -> Bool {
+  way.size > 0 and way[way.size - 1] == gate and every at in 1..way.size {
+    is_open(pen.ropes, way[at - 1], way[at]) and pen.closed != way[at - 1]
+  }
 }
 
 // A square from which there's a way has a distance, and no way from it is shorter than that.
 pub proof fn no_way_is_shorter(pen: Pen, way: [Square]) {
-  require is_way(pen.ropes, way)
+  require is_way(pen, way)
   claim pen.has_way_from(way[0])
   claim pen.distances.has(way[0]) and pen.distances[way[0]] <= way.size - 1
 
@@ -230,7 +252,7 @@ pub proof fn no_way_is_shorter(pen: Pen, way: [Square]) {
 // From a square that has a distance, there's a way of just that many steps.
 pub spec fn shortest_way(pen: Pen, from: Square) -> [Square] {
   require pen.distances.has(from)
-  claim is_way(pen.ropes, result) and result[0] == from and result.size - 1 == pen.distances[from]
+  claim is_way(pen, result) and result[0] == from and result.size - 1 == pen.distances[from]
   decreases pen.distances[from]
 
   next = pen.steps_from(from).first() else return [from]

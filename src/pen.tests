@@ -27,3 +27,12 @@ test "where two ways are as short, both are offered" {
   expect Pen.new(Set()).steps_from(at(3, 3)) == [at(4, 3), at(3, 2)]
   expect Pen.new(Set()).steps_from(gate).is_empty()
 }
+
+test "no way leads through a closed square, whatever is done to the ropes round it" {
+  closed = Pen.new(Set(), closed: at(3, 0))
+  expect not closed.has_way_from(at(3, 0)) and closed.distances.get(entrance) == 13
+  expect closed.steps_from(at(2, 0)) == [at(2, 1)]
+  rope = each(Rope.right_of(at(2, 0)), :right_of(at(3, 0)), :below(at(3, 0)))
+  expect closed.toggled(rope).distances == closed.distances
+  expect closed.toggled(rope).toggled(rope).with_closed(none) == Pen.new(Set())
+}
