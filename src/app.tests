@@ -7,6 +7,7 @@ import ./pen { Column, Row, Square }
 import ./pen_view
 import ./post { PostColumn, PostRow }
 import ./report
+import ./rules { plain_distances, way_in }
 import ./score
 import ./timetable { Bus }
 import ./visitor { Mood, Visitor }
@@ -21,7 +22,7 @@ type SideBySide {
 fn SideBySide.new(take game: App) -> SideBySide {
   schedule = game.today.timetable
   by_bus = schedule.buses.flat_map(bus => List.filled_by(bus.passengers, at => bus.arrives + at))
-  park = Park.new(game.today.line.pen.ropes, schedule.strollers + by_bus, game.level)
+  park = Park.new(game.today.line.pen.ropes, schedule.strollers + by_bus, game.seed, game.level)
   SideBySide { game, park }
 }
 
@@ -38,7 +39,8 @@ fn as_guest(who: Visitor) -> Guest {
 fn SideBySide.compare(self) {
   today = @game.today
   expect today.minute == @park.minute
-  expect today.line.pen.ropes == @park.ropes
+  expect today.line.pen.ropes == @park.ropes and today.line.pen.closed == @park.closed
+  expect today.crew_waits == @park.failed_tries.size
   expect today.line.visitors.map(as_guest).sorted_by(guest => guest.number) == @park.waiting
   expect today.spills == @park.spills
   expect today.boarding.order.map(ticket => Int(ticket)) == @park.riders.map(rider => rider.number)
@@ -71,6 +73,7 @@ fn check_tallies(text: Str, park: Park) {
   expect figure(text, "Spills") == park.spills
   expect figure(text, "Grievances") == park.cutters().sum()
   expect figure(text, "In line") == park.waiting.size
+  expect figure(text, "Walk") == plain_distances(park.ropes, park.closed)[way_in]
 }
 
 // Reads the ropes and the visitors back from the drawing, where a square is four cells by two.
@@ -233,6 +236,11 @@ test "such a day can have spills, cutting and riders in every mood" {
   today = play_at_random(3, 1, Pace.busy.minutes)
   expect today.spills > 0 and today.boarding.grievances > 0
   expect Mood.all.all(mood => score.riders_in(today, mood) > 0)
+}
+
+test "on such a day the crew can be kept waiting, and can get to mop" {
+  set_time_limit(120s)
+  expect 0 < play_at_random(3, 5, Pace.frantic.minutes).crew_waits < 4 * 60
 }
 
 test "a stand of five minutes is starred, and one of four isn't" {

@@ -1,9 +1,10 @@
-// One day at the ride, a minute at a time: who boards, who walks and who spills.
+// One day at the ride, a minute at a time: who boards, who walks, who spills and whether the crew
+// gets to mop.
 part minute
 
 import ./boarding { Boarding, Ticket }
 import ./line { Line, holders, all_resent }
-import ./pen { Pen, Rope, entrance, gate }
+import ./pen { Pen, Rope, Square, entrance, gate }
 import ./timetable { Timetable, closing_time }
 import ./turn { had_a_turn }
 import ./visitor { Mood, Visitor }
@@ -22,6 +23,8 @@ pub type Day {
   pub readonly line: Line,
   pub readonly arrivals: Size = 0,
   pub readonly spills: Size = 0,
+  // The minutes in which the crew tried to close its square, and couldn't.
+  pub readonly crew_waits: Size = 0,
   pub readonly boarding: Boarding,
   // The train in the station. The next one rolls in as it leaves.
   pub readonly loading: Train = [],
@@ -69,6 +72,7 @@ pub fn Day.pass_minute(edit self) {
   @minute += 1
   is_train_due = @minute % minutes_between_trains == 0 and not @timetable.is_train_held(@minute)
   if is_train_due or @is_closed() { @departed.push(replace(edit @loading, [])) }
+  @let_crew_work()
 }
 
 // Returns how many more minutes each visitor will stand if the ropes stay as they are, nobody
@@ -105,4 +109,11 @@ fn Day.arrive(edit self) {
   proof all_are_stayers(@line.visitors, @arrivals)
   if not @line.admit(@arrivals) { @spills += 1 }
   @arrivals += 1
+}
+
+fn Day.let_crew_work(edit self) {
+  wanted = @timetable.square_to_mop(@minute)
+  if @line.pen.closed == wanted { return }
+  @line.reopen()
+  if wanted is some(square) and not @line.close(square) { @crew_waits += 1 }
 }

@@ -7,10 +7,11 @@ pub spec fn is_next_minute(was: Day, now: Day) -> Bool {
   if was.minute >= 600 { return identical(now, was) }
   now.minute == was.minute + 1
     and now.timetable == was.timetable
-    and identical(now.line.pen, was.line.pen)
+    and identical(now.line.pen.ropes, was.line.pen.ropes)
     and boarded(was, now)
     and walked(was, stayers(was, now))
     and arrived(was, now)
+    and crew_tried(was, now)
 }
 
 spec fn boards(today: Day, who: Visitor) -> Bool { who.square == gate and today.loading.size < 6 }
@@ -68,7 +69,23 @@ spec fn arrived(was: Day, now: Day) -> Bool {
       == (is_due and not is_jammed)
 }
 
-// With these ropes, every visitor and the entrance would have a way to the ride.
+// A square is closed only during its cleanup. It closes as soon as it can, once all else in the
+// minute is done, and then stays closed. Each minute until then is one wait.
+spec fn crew_tried(was: Day, now: Day) -> Bool {
+  match was.timetable.square_to_mop(now.minute) {
+    some(square) if was.line.pen.closed == square or can_close(now, square) =>
+      now.line.pen.closed == square and now.crew_waits == was.crew_waits
+    some(_) => now.line.pen.closed is none and now.crew_waits == was.crew_waits + 1
+    none => now.line.pen.closed is none and now.crew_waits == was.crew_waits
+  }
+}
+
+spec fn can_close(today: Day, square: Square) -> Bool {
+  allows(today, today.line.pen.with_closed(square))
+    and every each in today.line.visitors { each.square != square }
+}
+
+// In this pen, every visitor and the entrance would have a way to the ride.
 pub spec fn allows(today: Day, wanted: Pen) -> Bool {
   wanted.has_way_from(entrance)
     and every each in today.line.visitors { wanted.has_way_from(each.square) }

@@ -18,6 +18,11 @@ pub data Park {
   due: List<Int>,
   // The minutes at which a train is held.
   holds: List<Int>,
+  // The minute at which each cleanup starts, and its square.
+  cleanups: List<(Int, Square)>,
+  closed: Square? = none,
+  // What the clock showed at each of the crew's failed tries.
+  failed_tries: List<Int> = [],
   minute: Int = 0,
   // In order of arrival.
   waiting: List<Guest> = [],
@@ -33,19 +38,41 @@ pub data Park {
 // The minutes since opening at this time on the clock.
 fn at_time(hour: Int, minute: Int) -> Int { (hour + 2) % 12 * 60 + minute }
 
-pub fn Park.new(take ropes: Set<Rope>, take due: List<Int>, level: Int) -> Park {
+pub fn Park.new(take ropes: Set<Rope>, take due: List<Int>, day: Int, level: Int) -> Park {
   var holds = List<Int>()
   if level >= 3 { holds.push(at_time(12, 40)) }
   if level >= 4 { holds.push(at_time(3, 20)) }
   if level >= 5 { holds.push(at_time(6, 0)) }
-  Park { ropes, due, holds }
+
+  // Here the entrance is column 1.
+  var cleanups = List<(Int, Square)>(), column = 2 + day % 10
+  for (lowest_level, hour, minute) in [(2, 11, 0), (3, 2, 0), (4, 4, 0), (5, 5, 30)] {
+    if level < lowest_level { break }
+    cleanups.push((at_time(hour, minute), Square { column: Column(column - 1), row: 0 }))
+    for _ in 0..3 {
+      column = if column == 11 { 2 } else { column + 1 }
+    }
+  }
+
+  Park { ropes, due, holds, cleanups }
 }
 
 // What the ropes allow, worked out once so that a forecast needn't repeat it.
 data Routes { distances: Map<Square, Int>, open: Set<(Square, Square)> }
 
-fn Routes.new(ropes: Set<Rope>) -> Routes {
-  Routes { distances: plain_distances(ropes), open: Set.of(openings(ropes)) }
+fn Routes.new(ropes: Set<Rope>, closed: Square?) -> Routes {
+  Routes { distances: plain_distances(ropes, closed), open: Set.of(openings(ropes, closed)) }
+}
+
+// The square of the cleanup that's been announced. There's never more than one.
+pub fn Park.marked(self) -> Square? {
+  @cleanups.first_where(((starts, _)) => starts - 30 <= @minute < starts + 60)?.1
+}
+
+// The routes while the marked square is open, and while it's closed.
+fn Park.routes(self) -> (Routes, Routes) {
+  usual = Routes.new(@ropes, none)
+  (usual, if @marked() is none { usual } else { Routes.new(@ropes, @marked()) })
 }
 
 pub fn Guest.mood(self) -> Text {
@@ -57,22 +84,36 @@ pub fn Guest.mood(self) -> Text {
 pub fn Park.toggle(edit self, rope: Rope) -> List<Guest>? {
   var wanted = copy @ropes
   if wanted.has(rope) { wanted.retain(other => other != rope) } else { wanted.add(rope) }
-  ways = plain_distances(wanted)
+  ways = plain_distances(wanted, @closed)
   sealed_in = @waiting.filter(guest => not ways.has(guest.square))
   if not ways.has(way_in) or not sealed_in.is_empty() { return sealed_in }
   @ropes = wanted
   none
 }
 
-pub fn Park.pass_minute(edit self) { @pass_minute_on(Routes.new(@ropes)) }
+pub fn Park.pass_minute(edit self) { @pass_minute_on(@routes()) }
 
-fn Park.pass_minute_on(edit self, routes: Routes) {
+fn Park.pass_minute_on(edit self, both: (Routes, Routes)) {
+  routes = if @closed is none { both.0 } else { both.1 }
   @board()
   @walk(routes)
   @resent(routes)
   if @due.has(@minute) { @arrive() }
   @minute += 1
   if (@minute % 16 == 0 and not @holds.has(@minute)) or @minute == 600 { @trains.push(@seated()) }
+  for (starts, square) in copy @cleanups {
+    if @minute == starts + 60 { @closed = none }
+    if starts <= @minute <= starts + 59 and @closed is none { @try_to_close(square, both.1) }
+  }
+}
+
+fn Park.try_to_close(edit self, square: Square, detours: Routes) {
+  needed = @waiting.map(guest => guest.square) + [way_in]
+  if @is_free(square) and needed.all(from => detours.distances.has(from)) {
+    @closed = square
+  } else {
+    @failed_tries.push(@minute)
+  }
 }
 
 fn Park.seated(self) -> Int { @riders.size - @trains.sum() }
@@ -144,8 +185,10 @@ pub fn Park.spill_advice(self) -> Text? {
 // Those who'd stand five minutes or more if no rope changed, nobody else came and the only mishaps
 // were those that have been announced.
 pub fn Park.starred(self) -> List<Int> {
-  routes = Routes.new(@ropes)
-  var future = Park { ..self, due: [], holds: @holds.filter(time => time <= @minute + 30) }
+  routes = @routes()
+  holds = @holds.filter(time => time <= @minute + 30)
+  cleanups = @cleanups.filter(((starts, _)) => starts <= @minute + 30)
+  var future = Park { ..self, due: [], holds, cleanups }
   while future.minute < 600 and not future.waiting.is_empty() { future.pass_minute_on(routes) }
   stood = Map.of(future.riders + future.waiting, guest => (guest.number, guest.stood))
   @waiting.filter(guest => stood[guest.number] - guest.stood >= 5).map(guest => guest.number)
@@ -161,5 +204,5 @@ pub fn Park.cutters(self) -> List<Int> {
 
 pub fn Park.points(self) -> Int {
   worth = Map<Text, Int>.of_pairs([("happy", 3), ("restless", 2), ("cross", 1), ("fuming", 0)])
-  @riders.sum(rider => worth[rider.mood()]) - 2 * @spills - @cutters().sum()
+  @riders.sum(rider => worth[rider.mood()]) - 2 * @spills - @cutters().sum() - @failed_tries.size
 }

@@ -2,14 +2,17 @@
 // The checks are written from the rules' words, and share no code with the game.
 import random
 import ./day { Day }
+import ./level { Level }
+import ./mishap
 import ./pen { Column, Rope, Row, Square }
 import ./timetable { Timetable }
 
 pub const way_in = Square { column: 0, row: 0 }
 pub const way_out = Square { column: 11, row: 0 }
 
-// Every pair of squares that touch and have no rope between them, both ways round.
-pub fn openings(ropes: Set<Rope>) -> List<(Square, Square)> {
+// Every pair of squares that touch and have no rope between them, both ways round, unless one of
+// them is closed.
+pub fn openings(ropes: Set<Rope>, closed: Square?) -> List<(Square, Square)> {
   var pairs = List<(Square, Square)>()
   for column in 0..12 {
     for row in 0..6 {
@@ -24,12 +27,13 @@ pub fn openings(ropes: Set<Rope>) -> List<(Square, Square)> {
     }
   }
 
+  pairs.retain(((a, b)) => closed != a and closed != b)
   pairs + pairs.map(((a, b)) => (b, a))
 }
 
 // Shortens the known ways until none can be.
-pub fn plain_distances(ropes: Set<Rope>) -> Map<Square, Int> {
-  pairs = openings(ropes)
+pub fn plain_distances(ropes: Set<Rope>, closed: Square?) -> Map<Square, Int> {
+  pairs = openings(ropes, closed)
   var known = Map.of_pairs([(way_out, 0)]), has_improved = true
   while has_improved {
     has_improved = false
@@ -48,7 +52,7 @@ fn check_rope_change(edit today: Day, rope: Rope) {
   before = copy today
   var wanted = copy today.line.pen.ropes
   if wanted.has(rope) { wanted.retain(other => other != rope) } else { wanted.add(rope) }
-  ways = plain_distances(wanted)
+  ways = plain_distances(wanted, today.line.pen.closed)
   if ways.has(way_in) and today.line.visitors.all(each => ways.has(each.square)) {
     expect today.toggle(rope) succeeds
     expect today.line.pen.ropes == wanted and today.line.visitors == before.line.visitors
@@ -59,10 +63,15 @@ fn check_rope_change(edit today: Day, rope: Rope) {
 }
 
 fn check_minute(before: Day, after: Day) {
-  ways = plain_distances(before.line.pen.ropes)
-  pairs = openings(before.line.pen.ropes)
+  ways = plain_distances(before.line.pen.ropes, before.line.pen.closed)
+  pairs = openings(before.line.pen.ropes, before.line.pen.closed)
   present = after.line.visitors
   expect Set.of(present.map(each => each.square)).size == present.size
+  expect after.line.pen.ropes == before.line.pen.ropes
+  if after.line.pen.closed is some(closed) {
+    left = plain_distances(after.line.pen.ropes, closed)
+    expect left.has(way_in) and present.all(each => each.square != closed and left.has(each.square))
+  }
 
   for was in before.line.visitors {
     now = present.first_where(each => each.ticket == was.ticket) else {
@@ -112,9 +121,10 @@ fn check_totals(today: Day) {
   expect today.boarding.grievances == pairs
 }
 
-test "the rules hold all day, however the ropes are changed" (seed: Int) {
+test "the rules hold all day, however the ropes are changed" (seed: Int, number: u8, level: Level) {
   set_time_limit(120s)
-  var today = Day.new(Timetable.for_seed(seed)), rng = random.new(seed)
+  schedule = Timetable { ..Timetable.for_seed(seed), mishaps: mishap.for_day(number, level) }
+  var today = Day.new(schedule), rng = random.new(seed)
   while not today.is_closed() {
     // The top rows are chosen most, since that's where the visitors are.
     square = Square { column: Column(rng.below(12)), row: Row(rng.below(1 + rng.below(6))) }

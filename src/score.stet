@@ -4,6 +4,7 @@ import ./visitor { Mood }
 
 pub const points_per_spill = -2
 pub const points_per_grievance = -1
+pub const points_per_crew_wait = -1
 pub const max_stars = 5
 
 pub fn riders_in(today: Day, mood: Mood) -> Int {
@@ -17,6 +18,7 @@ pub fn points(today: Day) -> Int {
   Mood.all.sum(mood => mood.points * riders_in(today, mood))
     + points_per_spill * today.spills
     + points_per_grievance * today.boarding.grievances
+    + points_per_crew_wait * today.crew_waits
 }
 
 // The points if everyone who came had ridden happily and in order.

@@ -2,6 +2,7 @@
 // so a bus of 30 takes half an hour.
 import random
 import ./mishap { Mishap }
+import ./pen { Square }
 
 // Time is counted in park minutes since opening. A visitor walks one square in each.
 pub const closing_time = 600
@@ -65,4 +66,13 @@ pub fn Timetable.announced(self, minute: Int) -> List<Mishap> {
 
 pub fn Timetable.is_train_held(self, minute: Int) -> Bool {
   @mishaps.any(each => each.kind is :held_train and each.is_under_way(minute))
+}
+
+// Returns the square that a crew is here for, whether or not they've been able to close it.
+pub fn Timetable.square_to_mop(self, minute: Int) -> Square? {
+  for each in @mishaps {
+    if each.kind is :cleanup(square) and each.is_under_way(minute) { return square }
+  }
+
+  none
 }

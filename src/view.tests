@@ -646,3 +646,56 @@ test "the held train at level 3 is foreseen by *, and leaves 16 minutes late" {
   player.skip_to(176)
   expect player.tally("Empty seats") == empty_seats
 }
+
+fn Player.open_way_round(edit self) { @press("{right}{right}s{right}s") }
+
+fn Player.is_closed_off(self) -> Bool { @game.today.line.pen.closed is not none }
+
+// Lets the clock run to each minute, and expects this tally then.
+fn Player.expect_tallies(edit self, label: Str, expected: [(Int, Int)]) {
+  for (minute, value) in expected {
+    @skip_to(minute)
+    expect @tally(label) == value
+  }
+}
+
+test "a crew whose square is the only way waits all hour, at a point a minute" {
+  var player = Player.at_minute(0, level: 2)
+  player.expect_tallies("Score", [(59, 39), (60, 38), (119, 16), (120, 16)])
+  expect player.game.today.crew_waits == 60
+}
+
+test "with a way round, the square is closed for just its hour, and that way has to stay" {
+  var player = Player.at_minute(0, level: 2)
+  player.open_way_round()
+  player.expect_tallies("Walk", [(59, 11), (60, 13)])
+  expect player.is_closed_off() and player.tally("Score") == 39
+  player.skip_to(65)
+  before = copy player.game.today
+  player.press("s")
+  expect player.screen().contains("Refused") and player.game.today == before
+  player.expect_tallies("Walk", [(119, 13)])
+  expect player.tally("In line") == 12
+  player.expect_tallies("Walk", [(120, 11)])
+  expect not player.is_closed_off()
+}
+
+test "the crew waits for a stroller to step off its square" {
+  var player = Player.at_minute(65, level: 2)
+  player.open_way_round()
+  player.skip_to(66)
+  expect player.screen().lines()[fence_row + 1].char_list()[27] == ':'
+  expect player.marked_column() == 4 and not player.is_closed_off()
+  player.skip_to(67)
+  expect player.is_closed_off() and player.tally("Score") == 38
+}
+
+test "a busload keeps walking over the square until it's roped off" {
+  var player = Player.at_minute(85, level: 2)
+  player.open_way_round()
+  player.skip_to(90)
+  player.press("{left}w")
+  expect not player.is_closed_off() and player.tally("Score") == 17
+  player.skip_to(91)
+  expect player.is_closed_off() and player.tally("Score") == 20
+}
