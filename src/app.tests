@@ -54,10 +54,12 @@ fn SideBySide.compare(self) {
   check_tallies(dashboard.tallies(today).text(), @park)
   drawing = pen_view.draw(@game)
   check_drawing(drawing.text(), @park, starred)
+  check_cleanup(drawing.text(), @park)
   check_colors(drawing, @park, starred, if @game.notice is none { [] } else { @sealed_in })
   advice = dashboard.advice(@game).0
   check_advice(advice, drawing.text())
   check_spill_advice(@game, @park)
+  check_crew_advice(@game, @park)
   if advice.contains("Unhook the switchbacks") { check_unhooking(@park) }
 }
 
@@ -92,6 +94,22 @@ fn check_drawing(text: Str, park: Park, starred: [Int]) {
     drawn = cells[2 * guest.square.row + 1][4 * guest.square.column + 1..]
     expect "{drawn[0]}{drawn[1]}{drawn[2]}" == portrait(guest, starred)
   }
+}
+
+// Just the cleanup's square is marked, and just a closed one is filled. The arrows on the floor
+// go round it, so with the visitors who hide some, there are enough for the whole way.
+fn check_cleanup(text: Str, park: Park) {
+  cells = text.lines().map(line => line.char_list())
+  for column in 0..12 {
+    square = Square { column, row: 0 }
+    expect (cells[0][4 * column + 2] == '▼') == (park.marked() == square)
+    expect (cells[1][4 * column + 2] == '▒') == (park.closed == square)
+  }
+
+  // One of the arrows is the gate's, on the fence.
+  arrows = ["→", "←", "↑", "↓"].sum(arrow => text.count(arrow)) - 1
+  walk = plain_distances(park.ropes, park.closed)[way_in]
+  expect walk - park.waiting.size <= arrows <= walk
 }
 
 fn portrait(guest: Guest, starred: [Int]) -> Text {
@@ -148,6 +166,16 @@ fn check_spill_advice(game: App, park: Park) {
   }
 }
 
+fn check_crew_advice(game: App, park: Park) {
+  (advice, style) = dashboard.advice(game)
+  is_outranked = game.notice is not none or park.spill_advice() is not none
+  if park.failed_tries.has(park.minute) and not is_outranked {
+    expect advice.starts_with("The crew is waiting.") and style.color == :red
+  } else {
+    expect not advice.contains("crew")
+  }
+}
+
 // A player who unhooks the empty switchbacks when told to gives nobody a long stand.
 fn check_unhooking(take park: Park) {
   for number in 0..6 {
@@ -167,6 +195,8 @@ fn check_report(text: Str, park: Park) {
   expect figure(text, "Still in line at closing") == park.waiting.size
   expect figure(text, "Empty seats") == 6 * park.trains.size - park.riders.size
   expect figure(text, "Grievances") == cutters.sum()
+  expect figure(text, "Crew kept waiting")
+    == if park.cleanups.is_empty() { none } else { Int(park.failed_tries.size) }
   expect figure(text, "Score") == park.points()
   match cutters.find_where(count => count > 0 and cutters.max() == count) {
     some(worst) =>

@@ -10,6 +10,7 @@ import ./timetable { closing_time }
 const opening_hour = 10
 const timeline_width = 40
 const tally_width = 15
+const crew_advice = "The crew is waiting. Open a way round the marked square, and keep it clear."
 
 pub fn clock(minute: Int) -> Text {
   hour = opening_hour + minute / 60
@@ -87,6 +88,8 @@ pub fn advice(game: App) -> (Text, Style) {
     ("The entrance is jammed! Whoever comes now spills onto the midway.", Style { color: :red })
   } else if today.minute < game.walk_back_ends {
     ("Someone spilled, because the line walked back through the entrance.", Style { color: :red })
+  } else if today.is_crew_waiting() {
+    (crew_advice, Style { color: :red })
   } else if marks.has(:will_stand) {
     ("Those marked * will have to stand. Hook a rope in front of the first of them.", warning)
   } else if marks.has(:overtaken) {

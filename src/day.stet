@@ -51,6 +51,11 @@ pub fn Day.new(take schedule: Timetable) -> Day {
 
 pub fn Day.is_closed(self) -> Bool { @minute >= closing_time }
 
+// The crew's try in this minute failed.
+pub fn Day.is_crew_waiting(self) -> Bool {
+  @timetable.square_to_mop(@minute) is not none and @line.pen.closed is none
+}
+
 pub fn Day.toggle(edit self, rope: Rope) {
   spec wanted = (old @line.pen).toggled(rope)
   claim succeeds == allows(old self, wanted)

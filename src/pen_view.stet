@@ -33,6 +33,7 @@ pub table mood_style(mood: Mood) -> Style {
 pub const attendant_style = Style { color: :cyan, bold: true, reverse: true }
 pub const mishap_style = Style { color: :yellow, bold: true }
 pub const cleanup_mark = "▼▼▼"
+pub const closed_mark = "▒▒▒"
 
 pub fn draw(game: App) -> Frame {
   var frame = Frame.new((width, height))
@@ -102,6 +103,10 @@ fn draw_cleanup(edit frame: Frame, today: Day) {
     :cleanup(square) = coming.kind else continue
     (x, y) = corner(square)
     frame.put(x + 1, y, cleanup_mark, mishap_style)
+  }
+
+  if today.line.pen.closed is some(square) {
+    put_in_square(edit frame, square, closed_mark, mishap_style)
   }
 }
 

@@ -23,13 +23,20 @@ table verdict(stars: Int) -> Str {
 pub fn lines(today: Day) -> List<Text> {
   stars = score.stars(today)
   moods = Mood.all.map(mood => "{score.riders_in(today, mood)} {mood.name}")
-  [
+  var rows: List<Text> = [
     tally("Riders served", today.boarding.order.size) + " of {today.arrivals}",
     "  {moods.join(", ")}",
     tally("Spills onto the midway", today.spills),
     tally("Still in line at closing", today.line.visitors.size),
     tally("Empty seats", score.empty_seats(today)),
     tally("Grievances", today.boarding.grievances),
+  ]
+
+  if today.timetable.mishaps.any(each => each.kind is :cleanup(_)) {
+    rows.push(tally("Crew kept waiting", today.crew_waits))
+  }
+
+  rows + [
     "",
     "Worst case of cutting",
     "  {describe(today.boarding.worst_cut)}",

@@ -19,6 +19,7 @@ const question = " Quit in the middle of the day?   y quit   n carry on"
 const paused_keys = " Paused.   space carry on   ? instructions   q quit"
 const walked_back = " Someone spilled, because the line walked back through the entrance."
 const jammed = " The entrance is jammed! Whoever comes now spills onto the midway."
+const crew_waiting = " The crew is waiting. Open a way round the marked square, and keep it clear."
 const starred = " Those marked * will have to stand. Hook a rope in front of the first of them."
 
 type Player { game: App, session: ui.Session }
@@ -301,13 +302,14 @@ fn Player.expect_whole(edit self, texts: [Text]) {
   for text in texts { expect screen.contains(text) }
 }
 
-test "all that the game has to say fits on the smallest screen" (seed: Seed) {
+test "all that the game has to say fits on the smallest screen" (seed: Seed, level: Level) {
   set_time_limit(120s)
-  var player = Player.of(App.new(seed)), rng = random.new(seed)
+  var player = Player.of(App.new(seed, level)), rng = random.new(seed)
   for minute in 0..closing_time by 3 {
     player.skip_to(minute)
     player.try_any_rope(edit rng)
     player.expect_whole([dashboard.header(player.game), dashboard.advice(player.game).0])
+    player.expect_whole([dashboard.announcement(player.game.today), "Level {level}"])
   }
 
   player.skip_to(closing_time)
@@ -355,11 +357,11 @@ fn Player.expect_no_scraps(edit self, title: Str) {
 }
 
 test "neither box leaves scraps round it, in a window of any shape" {
-  var player = Player.at_opening()
+  var player = Player.at_opening(Level(each(1, 3)))
   player.session.resize(each((80, 24), (81, 25), (80, 26), (121, 40)))
   player.expect_no_scraps("Mind the Ropes")
   player.press(" ")
-  player.skip_to(50)
+  player.skip_to(each(50, 165))  // At level 3, a train is being held at the second of these.
   running = player.screen()
   player.press("?")
   player.expect_no_scraps("Mind the Ropes")
@@ -540,6 +542,7 @@ test "after a day of one star, n and r both keep the level" {
   player.expect_whole(["Level 1"])
   player.skip_to(closing_time)
   player.expect_whole(["Score                      262 of 567", "★☆☆☆☆", "n next day at level 1"])
+  expect not player.screen().contains("Crew")
   (key, seed) = each(("r", 42), ("n", 43))
   player.press(key)
   expect player.game == App.new(Seed(seed), 1)
@@ -649,7 +652,14 @@ test "the held train at level 3 is foreseen by *, and leaves 16 minutes late" {
 
 fn Player.open_way_round(edit self) { @press("{right}{right}s{right}s") }
 
-fn Player.is_closed_off(self) -> Bool { @game.today.line.pen.closed is not none }
+fn Player.is_closed_off(edit self) -> Bool { @screen().contains("▒▒▒") }
+
+// Lets the day end, and expects these lines in the report, however they're spaced.
+fn Player.expect_report(edit self, lines: [Text]) {
+  @skip_to(closing_time)
+  words = @screen().words().list().join(" ")
+  for line in lines { expect words.contains(" {line} ") }
+}
 
 // Lets the clock run to each minute, and expects this tally then.
 fn Player.expect_tallies(edit self, label: Str, expected: [(Int, Int)]) {
@@ -662,7 +672,42 @@ fn Player.expect_tallies(edit self, label: Str, expected: [(Int, Int)]) {
 test "a crew whose square is the only way waits all hour, at a point a minute" {
   var player = Player.at_minute(0, level: 2)
   player.expect_tallies("Score", [(59, 39), (60, 38), (119, 16), (120, 16)])
-  expect player.game.today.crew_waits == 60
+  player.expect_report([
+    "Riders served 150",
+    "Spills onto the midway 39",
+    "Crew kept waiting 60",
+    "Score 202 of 567",
+    "★☆☆☆☆",
+    "n next day at level 2",
+  ])
+  player.press("n")
+  expect player.game == App.new(43, 2)
+}
+
+test "the advice says that the crew is waiting, unless the entrance is jammed" {
+  var player = Player.at_minute(0, level: 2)
+  for minute in 59..=120 {
+    player.skip_to(minute)
+    advice = player.screen().lines()[advice_row]
+    if minute is 103..=112 {
+      expect advice == jammed
+    } else {
+      expect (advice == crew_waiting) == (minute is 60..=119)
+    }
+
+    expect not player.is_closed_off()
+  }
+}
+
+test "the report at level 3 counts both cleanups, and the held train's seats once" {
+  var player = Player.at_minute(0, level: 3)
+  player.expect_report([
+    "Riders served 150",
+    "Empty seats 72",
+    "Crew kept waiting 120",
+    "Score 141",
+    "☆☆☆☆☆",
+  ])
 }
 
 test "with a way round, the square is closed for just its hour, and that way has to stay" {
@@ -678,6 +723,7 @@ test "with a way round, the square is closed for just its hour, and that way has
   expect player.tally("In line") == 12
   player.expect_tallies("Walk", [(120, 11)])
   expect not player.is_closed_off()
+  player.expect_report(["Crew kept waiting 0", "Grievances 0", "Score 256"])
 }
 
 test "the crew waits for a stroller to step off its square" {
@@ -688,6 +734,7 @@ test "the crew waits for a stroller to step off its square" {
   expect player.marked_column() == 4 and not player.is_closed_off()
   player.skip_to(67)
   expect player.is_closed_off() and player.tally("Score") == 38
+  player.expect_report(["Crew kept waiting 7", "Score 249"])
 }
 
 test "a busload keeps walking over the square until it's roped off" {
@@ -698,4 +745,10 @@ test "a busload keeps walking over the square until it's roped off" {
   expect not player.is_closed_off() and player.tally("Score") == 17
   player.skip_to(91)
   expect player.is_closed_off() and player.tally("Score") == 20
+  player.expect_report([
+    "Crew kept waiting 31",
+    "Riders served 161",
+    "Spills onto the midway 28",
+    "Score 267",
+  ])
 }
