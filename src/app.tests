@@ -178,6 +178,7 @@ fn check_crew_advice(game: App, park: Park) {
 
 // A player who unhooks the empty switchbacks when told to gives nobody a long stand.
 fn check_unhooking(take park: Park) {
+  expect [0, 2, 4, 6, 8, 10].any(column => park.ropes.has(:right_of(Square { column, row: 0 })))
   for number in 0..6 {
     rope = pen.Rope.right_of(Square { column: 2 * number, row: 0 })
     is_in_use =

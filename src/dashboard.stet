@@ -96,7 +96,7 @@ pub fn advice(game: App) -> (Text, Style) {
     ("Those marked # were overtaken. Let a switchback empty before you unhook it.", warning)
   } else if marks.has(:standing) {
     ("Those marked ! are standing still, which sours their mood.", warning)
-  } else if is_running_light(today) and walk_length(today.line.pen) > pen.columns {
+  } else if is_running_light(today) and today.line.pen.has_switchback_hooked() {
     ("The cars are leaving half empty. Unhook the switchbacks that nobody is in.", warning)
   } else {
     ("All is well.", Style { dim: true })

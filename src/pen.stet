@@ -128,6 +128,11 @@ pub fn Pen.with_closed(self, closed: Square?) -> Pen {
   Pen.new(copy @ropes, closed)
 }
 
+// Some rope is hooked on a `┊`, across the top of a switchback.
+pub fn Pen.has_switchback_hooked(self) -> Bool {
+  @ropes.any(rope => rope is :right_of(square) and square.row == 0 and square.column % 2 == 0)
+}
+
 pub fn Pen.has_way_from(self, square: Square) -> Bool {
   claim if result {
     @distances.has(square) and is_way(self, shortest_way(self, square))

@@ -2,6 +2,7 @@
 import random
 import ./app { Seed }
 import ./level { Level }
+import ./mishap
 import ./timetable { Bus, Timetable, closing_time }
 import ./post
 
@@ -751,4 +752,14 @@ test "a busload keeps walking over the square until it's roped off" {
     "Spills onto the midway 28",
     "Score 267",
   ])
+}
+
+test "a long way with no ┊ hooked brings no advice to unhook" {
+  var player = Player.of(App.with_timetable(42, Timetable { mishaps: mishap.for_day(42, 2) }, 2))
+  player.open_way_round()
+  if each(true, false) { player.press("w") }  // This ropes off the square's right side.
+  player.skip_to(70)
+  expect player.tally("Walk") == 13 and player.screen().contains("All is well.")
+  player.press("{right}w")
+  expect player.screen().contains("Unhook the switchbacks")
 }
