@@ -25,6 +25,9 @@ const long_wait = 5
 // The clock runs only in `running`. `opening` is the instructions before the ride has opened.
 pub type Mode = opening | running | paused | instructions
 
+// The two pages of the instructions.
+pub type Page = basics | levels
+
 pub type Notice = fence | refused(Refusal)
 
 // What's shown beside a visitor's face.
@@ -36,6 +39,7 @@ pub type App {
   pub readonly today: Day,
   pub readonly attendant: Post = Post { column: 1, row: 1 },
   pub mode: Mode = :running,
+  pub page: Page = :basics,
   // The question stops the clock and leaves the mode alone, so that there's a way back to it.
   pub is_asking_to_quit: Bool = false,
   pub is_fast: Bool = false,
@@ -70,7 +74,12 @@ pub fn App.with_timetable(seed: Seed, take schedule: Timetable, level: Level = 1
 
 pub fn App.next_level(self) -> Level { level_after(@level, score.stars(@today)) }
 
-pub fn App.next_day(self) -> App { App.new((@seed + 1) % seed_count, @next_level()) }
+// At a new level, the ride doesn't open until the player has been shown what can go wrong.
+pub fn App.next_day(self) -> App {
+  var next = App.new((@seed + 1) % seed_count, @next_level())
+  if next.level > @level { (next.mode, next.page) = (:opening, :levels) }
+  next
+}
 
 // The attendant ducks under ropes and squeezes past visitors, so only the fence stops them.
 pub fn App.run(edit self, direction: Direction) {

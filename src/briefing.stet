@@ -1,13 +1,25 @@
-// The instructions, which are shown before the first day and when the player asks for them.
+// The instructions, which are shown before the first day, at a new level and when the player asks
+// for them.
 import extra/term_ui as ui
 import extra/tui { Run, Style }
-import ./pen_view { face, mood_style }
-import ./score { points_per_grievance, points_per_spill }
+import ./app { Page }
+import ./level { Level, stars_to_move_up, top_level }
+import ./mishap { hold_minutes, warning_minutes }
+import ./pen_view { cleanup_mark, closed_mark, face, mood_style }
+import ./score { points_per_crew_wait, points_per_grievance, points_per_spill }
 import ./visitor { Mood }
 
 const key_style = Style { color: :cyan, bold: true }
 
-pub fn show() {
+// Each page fills every row that it can in the smallest window.
+pub fn show(page: Page, playing: Level) {
+  match page {
+    :basics => show_basics()
+    :levels => show_levels(playing)
+  }
+}
+
+fn show_basics() {
   ui.text(
     "Visitors take the shortest open way to the ride. They'll happily walk any distance, but they "
       + "fume when they stand still or are overtaken, and they spill onto the midway if the "
@@ -31,6 +43,30 @@ pub fn show() {
       + "have them for the next."
   )
   ui.styled_text(scoring())
+}
+
+fn show_levels(playing: Level) {
+  ui.text(
+    "This is level {playing} of {top_level}. After a day of {stars_to_move_up} stars or more, n "
+      + "goes up a level. Cleanups begin at level 2 and held trains at level 3, and each level has "
+      + "more. All are announced {warning_minutes} minutes ahead, under the pen, and from then on "
+      + "* allows for them."
+  )
+  ui.text(
+    "In a cleanup, a crew comes for an hour to mop one square of the top row. They can close it "
+      + "only when it's empty and everyone has another way to the ride. Each minute that they "
+      + "wait scores {points_per_crew_wait}. So unhook ropes to open a way round the square, and "
+      + "rope it off if a crowd keeps walking over it."
+  )
+  ui.column(() => {
+    explain(cleanup_mark, "Marks the square that the crew wants.")
+    explain(closed_mark, "Fills it while it's closed. No way leads through it.")
+  })
+
+  ui.text(
+    "A held train stays in the station and goes on filling. It leaves {hold_minutes} minutes late, "
+      + "in place of the next one, so make room for one more trainload in the line."
+  )
 }
 
 fn explain(keys: Str, effect: Str) {

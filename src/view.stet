@@ -62,8 +62,10 @@ pub fn show(edit game: App) {
 
   claim if is_mid_day { App.with_timetable never called }
 
-  // A ride that has opened never counts as unopened again.
-  claim if old game.mode is not :opening { game.mode is not :opening }
+  // A ride that has opened never counts as unopened again. Only a new day can start that way.
+  claim if old game.mode is not :opening and game.mode is :opening {
+    not is_mid_day and game.frame == 0 and game.today.minute == 0
+  }
 
   ui.with_size((columns, rows) => {
     if not has_room(columns, rows) { return ask_for_room() }
@@ -104,14 +106,17 @@ fn ask_about_quitting(edit game: App) {
 
 fn instructions(edit game: App) {
   ui.dialog("briefing", "Mind the Ropes, day {game.seed}", width: :fixed(76), () => {
-    ui.column(gap: 1, padding: (2, 1), () => briefing.show())
+    ui.column(gap: 1, padding: (2, 1), () => briefing.show(game.page, game.level))
     action = if game.mode is :opening { "open the ride" } else { "carry on" }
-    ui.label("space {action}   q quit", style: faint, align: :center)
+    other_page = if game.page is :basics { "→ levels and mishaps" } else { "← how to play" }
+    ui.label("{other_page}   space {action}   q quit", style: faint, align: :center)
+    if ui.is_pressed(:right) { game.page = :levels }
+    if ui.is_pressed(:left) { game.page = :basics }
     if is_typed('q') {
       if game.mode is :opening { ui.quit() } else { game.is_asking_to_quit = true }
     }
 
-    if is_told_to_carry_on() { game.mode = :running }
+    if is_told_to_carry_on() { (game.mode, game.page) = (:running, :basics) }
   })
 }
 

@@ -160,6 +160,7 @@ test "the report comes at closing time, and stays until a day is chosen" {
   expect player.screen().contains("Riders served                8 of 8") and player.way() == 11
   (key, seed, level) = each(("r", 1, 1), ("n", 2, 2))
   player.press(key)
+  if level == 2 { player.press(" ") }  // A new level starts at the instructions.
   expect player.game == App.new(Seed(seed), Level(level))
   expect not player.screen().contains("Closing time")
 }
@@ -366,6 +367,8 @@ test "neither box leaves scraps round it, in a window of any shape" {
   running = player.screen()
   player.press("?")
   player.expect_no_scraps("Mind the Ropes")
+  player.press(right)
+  player.expect_no_scraps("Mind the Ropes")
   player.press(" ")
   expect player.screen() == running
   player.skip_to(closing_time)
@@ -563,6 +566,12 @@ test "after three stars, n goes up a level, to 5 at most" {
   var player = Player.with_three_stars(Level(level))
   player.expect_whole(["n next day at level {next}   r this day again   q quit"])
   player.press("n")
+  if next > level {
+    player.wait(3)
+    player.expect_whole(["day 43", "10:00 am", "This is level {next} of 5.", "space open the ride"])
+    player.press(" ")
+  }
+
   player.expect_whole(["Level {next}"])
   expect player.game == App.new(43, Level(next))
 }
@@ -762,4 +771,38 @@ test "a long way with no ┊ hooked brings no advice to unhook" {
   expect player.tally("Walk") == 13 and player.screen().contains("All is well.")
   player.press("{right}w")
   expect player.screen().contains("Unhook the switchbacks")
+}
+
+test "the second page of the instructions explains levels and mishaps, and fits" {
+  var player = Player.at_opening(Level(each(1, 5)))
+  first_page = player.screen()
+  expect first_page.contains("→ levels and mishaps   space open the ride   q quit")
+  player.press(right)
+  player.expect_whole([
+    dashboard.header(player.game),
+    "This is level {player.game.level} of 5. After a day of 3 stars or more",
+    "▼▼▼      Marks the square that the crew wants.",
+    "▒▒▒      Fills it while it's closed.",
+    "A held train stays in the station",
+    "← how to play   space open the ride   q quit",
+  ])
+  expect not player.screen().contains("…")
+  player.press(left)
+  expect player.screen() == first_page
+}
+
+test "the question goes back to the second page, and ? always opens the first" {
+  var player = Player.at_minute(50, level: 2)
+  player.press("?{right}")
+  second_page = player.screen()
+  player.press("q{left}n")
+  expect player.screen() == second_page
+  player.press(" ?")
+  expect player.screen().contains("Marks a visitor")
+}
+
+test "at a new level's instructions the ride hasn't opened, so q quits at once" {
+  var player = Player.with_three_stars(1)
+  player.press("nq")
+  expect player.session.has_quit()
 }
