@@ -24,7 +24,7 @@ It needs a window of at least 80 by 24. A day takes under four minutes.
 | `w` `a` `s` `d` | Hook or unhook the rope above, left of, below or right of your post |
 | `f` | Speed the clock up, or slow it down again |
 | space | Pause, with the pen in sight, or carry on |
-| `?` | Stop the clock, and show the instructions |
+| `?` | Stop the clock, and show the instructions. The right and left arrows turn their pages |
 | `n`, `r` | After closing, play the next day or this one again. After three stars, `n` goes up a level |
 | `q` | Quit. In the middle of a day it asks first, and `y` confirms |
 
@@ -38,14 +38,31 @@ A visitor is marked `*` if they're going to have to stand, `!` while they stand,
 been overtaken. Riders score by their mood: `:)` 3, `:|` 2, `:(` 1 and `:O` 0. A spill onto the midway
 costs 2, and a grievance costs 1.
 
+### Levels and mishaps
+| Level | Cleanups start at | Held trains |
+|-|-|-|
+| 1 | none | none |
+| 2 | 11:00 | none |
+| 3 | 11:00, 2:00 | 12:40 |
+| 4 | 11:00, 2:00, 4:00 | 12:40, 3:20 |
+| 5 | 11:00, 2:00, 4:00, 5:30 | 12:40, 3:20, 6:00 |
+
+Each mishap is announced under the pen 30 minutes ahead, and from then on `*` allows for it.
+
+In a **cleanup**, a crew comes for an hour to mop the square under `▼▼▼`. They can close it (`▒▒▒`) only
+when it's empty and everyone has another way to the ride, and each minute that they wait costs 1. So
+unhook ropes to open a way round the square, and rope it off if a crowd keeps walking over it.
+
+A **held train** stays in the station and goes on filling. It leaves 16 minutes late, in place of the next.
+
 ## What's proved
 - **Ropes.** No visitor is ever sealed in, and the entrance always has a way to the ride. A rope change
   inside the fence is refused just when it would break that, and then the day stays as it was. Otherwise
   just the one rope on that side of the attendant's post changes. No rope changes while the clock is
   stopped or after closing.
 - **Walking.** In each minute, everyone who doesn't board either stands or takes one step along a
-  shortest open way, never through a rope. They stand only if each such step is taken, by someone who's
-  standing too or who arrived earlier. Two never share a square.
+  shortest open way, never through a rope or a closed square. They stand only if each such step is
+  taken, by someone who's standing too or who arrived earlier. Two never share a square.
 - **Moods.** A visitor gets more upset in just those minutes in which they stand, or are overtaken by
   someone new. Their mood turns at the limits in NOTES.md, and never improves. Nobody boards ahead of an
   earlier arrival in the pen without upsetting them.
@@ -53,7 +70,17 @@ costs 2, and a grievance costs 1.
   line has moved. Whether someone is due in that minute is up to the timetable, which is only tested.
 - **Boarding.** The visitor at the gate boards just when there's a seat, and nobody else does. The record
   gets that visitor's ticket, and the train their mood. Trains take six at most, and leave every 16
-  minutes and at closing time.
+  minutes unless they're held, and at closing time. A held train keeps its riders.
+- **Cleanups.** Nobody is ever on a closed square, and no closing or reopening seals anyone in or cuts off
+  the entrance. In each minute of its hour, after all else, a crew's square closes just when it's empty
+  and everyone would still have a way. It stays closed until the hour ends, and no square is closed at
+  any other time. The crew moves no rope and no visitor.
+- **The crew's cost.** Each minute of the hour that leaves the square open counts as one wait, and no
+  other minute does. Each wait takes exactly one point off the score. In just those minutes, the advice
+  says that the crew is waiting, unless it's showing a notice or the reason for a spill.
+- **Fair warning.** Whenever a crew is here or a train is held, that mishap is on the list of those
+  announced, and was in each of the 30 minutes before. None starts less than 30 minutes after opening.
+  Drawing that list, and which mishaps each level and day has, are only tested.
 - **The head count.** Nobody leaves the pen except by boarding. No ticket is in the record twice, in the
   pen twice, or in both. The number who came equals the riders, plus the spills, plus those in the pen.
 - **Grievances** are exactly the pairs of riders who boarded in the opposite order from their arrival,
@@ -73,25 +100,27 @@ costs 2, and a grievance costs 1.
   refusal or the notice about the fence. That those show and then go away is only tested.
 
 src/minute.stet and src/turn.stet say exactly what a minute does. The proofs stop at the game's state:
-they don't cover how it's drawn, scored or reported, the rest of the advice, what the other keys do, or
-when a frame is due.
+they don't cover how it's drawn or reported, the riders' points, the stars, the choice of level, the rest
+of the advice, what the other keys do, or when a frame is due.
 
 ## What's only tested
-- Whole days of random rope changes are played beside a plain model, src/model.tests. After every move
-  they compare who's marked `*`, which of two equally short steps is taken, whom a refusal names, the
-  score, the tallies, the drawn ropes, the visitors with their colors and the advice about spills, and
-  at closing time the report. They check the proved rules of a day again too.
+- Whole days of random rope changes are played at every level beside a plain model, src/model.tests.
+  After every move they compare who's marked `*`, which of two equally short steps is taken, whom a
+  refusal names, the score, the tallies, the drawn ropes, the marked and closed squares, the visitors
+  with their colors and the advice about spills and the crew, and at closing time the report. They check
+  the proved rules of a day again too.
 - On those days, the advice names only marks that are on the screen, and unhooking when it says to
   gives nobody a long stand.
-- On other random days, the header, the advice and the report fit whole in a window of 80 by 24, and
-  the report leaves no scraps of words round it.
+- On other random days, the header, the announcements, the advice and the report fit whole in a window
+  of 80 by 24, and the report leaves no scraps of words round it.
+- On one day at each level, the announcement and the mark are read from the screen in every minute.
 - Every printable key is tried in the middle of a day: running, paused, at the instructions and at the
   question about quitting.
 - Examples cover the stars, on both sides of each threshold, a tie for the worst case, the timetable, the
-  keys, the speed of the clock and the rest of the screen. No colors are checked but the visitors',
-  and the red of the advice about spills.
-- That it takes skill: on sample days, no fixed number of switchbacks earns more than two stars, and
-  following the advice above earns five, for a player who takes no time to run between posts.
+  mishaps, going up a level, the keys, the speed of the clock and the rest of the screen. No colors are
+  checked but the visitors', and the red of the advice about spills and the crew.
+- That it takes skill: on sample days at level 1, no fixed number of switchbacks earns more than two
+  stars, and following the advice above earns five, for a player who takes no time to run between posts.
 
 ## What's checked at run time
 Arithmetic and indexes that the compiler can't show to be safe. The proofs are about calls that return,

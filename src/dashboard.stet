@@ -80,6 +80,13 @@ pub fn advice(game: App) -> (Text, Style) {
     }
   }
 
+  // Only those come before the waiting crew.
+  claim (result.0 == "The crew is waiting. Open a way round the marked square, and keep it clear.")
+    == (game.today.is_crew_waiting()
+      and game.notice is none
+      and not game.today.line.is_jammed()
+      and game.today.minute >= game.walk_back_ends)
+
   if game.notice is some(notice) { return (describe(notice), Style { color: :red, bold: true }) }
   today = game.today
   marks = today.line.visitors.map(each => game.mark(each))

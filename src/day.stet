@@ -45,6 +45,7 @@ pub type Day {
 pub fn Day.new(take schedule: Timetable) -> Day {
   claim result.minute == 0 and result.arrivals == 0 and result.departed.is_empty()
   claim result.timetable == old schedule
+  claim result.crew_waits == 0 and result.line.pen.closed is none
 
   Day { timetable: schedule, line: Line.new(), boarding: Boarding.new() }
 }
@@ -66,6 +67,7 @@ pub fn Day.toggle(edit self, rope: Rope) {
 
 pub fn Day.pass_minute(edit self) {
   claim is_next_minute(old self, self)
+  claim if old @minute < 600 { @crew_waits == old @crew_waits + Int(@is_crew_waiting()) }
 
   if @is_closed() { return }
   @board()

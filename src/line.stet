@@ -76,7 +76,15 @@ pub fn Line.reopen(edit self) {
   claim identical(@pen.ropes, old @pen.ropes) and @pen.closed is none
   claim @visitors == old @visitors
 
-  if @pen.closed is not none { @pen = @pen.with_closed(none) }
+  if @pen.closed is none { return }
+  reopened = @pen.with_closed(none)
+  prove every from: Square {
+    if @pen.has_way_from(from) { reopened.has_way_from(from) }
+  } by {
+    pen.reopening_keeps_ways(@pen, reopened, from)
+  }
+
+  @pen = reopened
 }
 
 // Lets a visitor in. Returns false if someone is still in the entrance.

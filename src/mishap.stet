@@ -11,7 +11,7 @@ pub const hold_minutes = 16
 pub type Kind = cleanup(Square) | held_train
 
 // `starts` is when the crew comes, or when the train should have left.
-pub data Mishap { kind: Kind, starts: Int }
+pub data Mishap { kind: Kind, starts: Size }
 
 // Each level after the first adds one of each, except that level 2 holds no train.
 const cleanup_times = [60, 240, 360, 450]  // 11:00, 2:00, 4:00 and 5:30
@@ -19,6 +19,9 @@ const held_train_times = [160, 320, 480]   // 12:40, 3:20 and 6:00
 
 // Returns a day's mishaps, in the order that they start.
 pub fn for_day(number: Size, level: Level) -> List<Mishap> {
+  // The ride is open for the whole of each warning.
+  claim every each in result { each.starts >= 30 }
+
   var mishaps = List<Mishap>()
   for earlier in 0..level - 1 {
     // The entrance and the gate, at the two ends of the row, are never mopped.
@@ -35,6 +38,8 @@ pub fn for_day(number: Size, level: Level) -> List<Mishap> {
 
 // The first minute at which it's over.
 pub fn Mishap.ends(self) -> Int {
+  claim result == @starts + if @kind is :held_train { 16 } else { 60 }
+
   match @kind {
     :cleanup(_) => @starts + cleanup_minutes
     :held_train => @starts + hold_minutes

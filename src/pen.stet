@@ -190,22 +190,29 @@ fn distances_to_gate(ropes: Set<Rope>, closed: Square?) -> Map<Square, Size> {
       distance == steps or misses_no_step(ropes, closed, distances, from)
     }
 
-    found = next_ring(ropes, distances, steps).filter(square => closed != square)
+    found = next_ring(ropes, closed, distances, steps)
     if found.is_empty() { return distances }
     steps += 1
     set_all(edit distances, found, steps)
   }
 }
 
-// Returns the squares with no distance yet that are one step from a square at this distance.
-fn next_ring(ropes: Set<Rope>, distances: Map<Square, Size>, steps: Size) -> List<Square> {
+// Returns the squares with no distance yet that are one step from a square at this distance,
+// apart from the closed one.
+fn next_ring(
+  ropes: Set<Rope>,
+  closed: Square?,
+  distances: Map<Square, Size>,
+  steps: Size,
+) -> List<Square> {
   claim every to in result {
     not distances.has(to)
+      and closed != to
       and any from: Square { distances.get(from) == steps and is_open(ropes, to, from) }
   }
 
   claim every from: Square, to: Square {
-    if distances.get(from) == steps and is_open(ropes, from, to) {
+    if distances.get(from) == steps and is_open(ropes, from, to) and closed != to {
       distances.has(to) or result.has(to)
     }
   }
@@ -214,12 +221,12 @@ fn next_ring(ropes: Set<Rope>, distances: Map<Square, Size>, steps: Size) -> Lis
   for from, distance in distances {
     invariant every done: Square, to: Square {
       if distances.get(done) == steps and not _rest.has(done) and is_open(ropes, done, to) {
-        distances.has(to) or found.has(to)
+        distances.has(to) or closed == to or found.has(to)
       }
     }
 
     if distance == steps {
-      found.append(open_neighbors(ropes, from).filter(to => not distances.has(to)))
+      found.append(open_neighbors(ropes, from).filter(to => not distances.has(to) and closed != to))
     }
   }
 
@@ -262,4 +269,12 @@ pub spec fn shortest_way(pen: Pen, from: Square) -> [Square] {
 
   next = pen.steps_from(from).first() else return [from]
   [from] + shortest_way(pen, next)
+}
+
+// Reopening a square seals nobody in, since each way that there was is still one.
+pub proof fn reopening_keeps_ways(was: Pen, now: Pen, from: Square) {
+  require identical(now.ropes, was.ropes), now.closed is none
+  claim if was.has_way_from(from) { now.has_way_from(from) }
+
+  if was.has_way_from(from) { no_way_is_shorter(now, shortest_way(was, from)) }
 }

@@ -15,6 +15,12 @@ pub fn riders_in(today: Day, mood: Mood) -> Int {
 pub fn empty_seats(today: Day) -> Int { today.departed.sum(train => seats - train.size) }
 
 pub fn points(today: Day) -> Int {
+  // Each minute that the crew was kept waiting costs exactly one point.
+  claim result + today.crew_waits
+    == Mood.all.sum(mood => mood.points * riders_in(today, mood))
+      - 2 * today.spills
+      - today.boarding.grievances
+
   Mood.all.sum(mood => mood.points * riders_in(today, mood))
     + points_per_spill * today.spills
     + points_per_grievance * today.boarding.grievances

@@ -61,18 +61,49 @@ pub fn Timetable.has_arrival(self, minute: Int) -> Bool {
 
 // Returns the mishaps that the player has been warned of, and that aren't over.
 pub fn Timetable.announced(self, minute: Int) -> List<Mishap> {
+  claim every each: Mishap {
+    result.has(each) == (@mishaps.has(each) and each.starts - 30 <= minute < each.ends())
+  }
+
   @mishaps.filter(each => each.is_announced(minute))
 }
 
 pub fn Timetable.is_train_held(self, minute: Int) -> Bool {
+  claim result == any each in @mishaps {
+    each.kind is :held_train and each.starts <= minute < each.starts + 16
+  }
+
   @mishaps.any(each => each.kind is :held_train and each.is_under_way(minute))
 }
 
 // Returns the square that a crew is here for, whether or not they've been able to close it.
 pub fn Timetable.square_to_mop(self, minute: Int) -> Square? {
+  claim if result is some(square) {
+    any each in @mishaps {
+      each.kind == :cleanup(square) and each.starts <= minute < each.starts + 60
+    }
+  } else {
+    every each in @mishaps {
+      each.kind is :held_train or not each.starts <= minute < each.starts + 60
+    }
+  }
+
   for each in @mishaps {
     if each.kind is :cleanup(square) and each.is_under_way(minute) { return square }
   }
 
   none
+}
+
+// No mishap comes without its warning. Whenever a crew is here or a train is held, that mishap has
+// been announced in this minute and in each of the 30 before it.
+pub proof fn warning_is_fair(schedule: Timetable, minute: Size, earlier: Int) {
+  require minute - 30 <= earlier <= minute
+  claim if schedule.square_to_mop(minute) is some(square) {
+    any each in schedule.announced(earlier) { each.kind == :cleanup(square) }
+  }
+
+  claim if schedule.is_train_held(minute) {
+    any each in schedule.announced(earlier) { each.kind is :held_train }
+  }
 }
