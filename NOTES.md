@@ -1,7 +1,9 @@
 # Notes
 
 ## Open questions about the spec
-None.
+- Should `o` do anything while the crew has a square closed? The opening ropes leave no way round any
+  square that's mopped, so putting them back would break rules 1 and 10. For now `o` is refused then,
+  and moves no rope. It could instead put back all but the way round, but would have to choose that way.
 
 ## Rules that must always hold
 1. Nobody is ever sealed in. A rope change that would do it, or that would rope off the entrance even
@@ -19,6 +21,9 @@ None.
 10. Nobody is ever on a closed square, and no closing seals anyone in or cuts off the entrance.
 11. No mishap comes without its 30 minutes of warning.
 12. The crew costs exactly one point for each minute that it's kept waiting.
+13. `o` moves only ropes: never a visitor, the attendant, the clock or the score.
+14. After `o` has put the ropes back, the day goes on exactly as if the player had put them back by hand
+    in that minute.
 
 ## Other rules
 - The ride is open from 10 am to 8 pm. The last train leaves at closing time, with whoever is on it.
@@ -56,6 +61,9 @@ None.
 - The five stars take 35, 55, 70, 82 and 92 percent of a perfect score, which is 3 for each who came.
 - The attendant ducks under ropes and is in nobody's way. There's no limit on ropes, and the fence
   can't be unhooked.
+- `o` or `O`, from any post, puts all the ropes back as they were at opening. It's one rope change, which
+  doesn't ask, and takes no time and no points. It clears a refusal or the notice about the fence, even
+  if no rope has to move. While a square is closed, it's refused like any other that would seal people in.
 - Nobody runs and no rope changes during a pause, under the instructions or the question about
   quitting, or after closing. The clock also stops while the window is too small.
 - A pause covers nothing, and only the line of keys changes. Space or Enter carries on.
