@@ -65,6 +65,14 @@ pub fn Day.toggle(edit self, rope: Rope) {
   @line.toggle(rope)
 }
 
+pub fn Day.put_ropes_back(edit self) {
+  spec wanted = (old @line.pen).with_opening_ropes()
+  claim succeeds == allows(old self, wanted)
+  claim is_rehooked(old self, self, wanted)
+
+  @line.put_ropes_back()
+}
+
 pub fn Day.pass_minute(edit self) {
   claim is_next_minute(old self, self)
   claim if old @minute < 600 { @crew_waits == old @crew_waits + Int(@is_crew_waiting()) }

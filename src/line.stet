@@ -36,15 +36,19 @@ spec fn have_room(visitors: [Visitor]) -> Bool {
 pub fn Line.new() -> Line { Line { pen: Pen.at_opening(), visitors: [] } }
 
 // Hooks or unhooks a rope. Fails, and changes nothing, if that would seal anyone in.
-pub fn Line.toggle(edit self, rope: Rope) {
-  spec wanted = (old @pen).toggled(rope)
+pub fn Line.toggle(edit self, rope: Rope) { @rehook(@pen.toggled(rope)) }
+
+// Moves all the ropes together, or fails in the same way and moves none.
+pub fn Line.put_ropes_back(edit self) { @rehook(@pen.with_opening_ropes()) }
+
+fn Line.rehook(edit self, take changed: Pen) {
+  spec wanted = old changed
   claim succeeds
     == (wanted.has_way_from(entrance)
       and every each in @visitors { wanted.has_way_from(each.square) })
   claim identical(@pen, if succeeds { wanted } else { old @pen })
   claim @visitors == old @visitors
 
-  changed = @pen.toggled(rope)
   sealed_in = @visitors.filter(visitor => not changed.has_way_from(visitor.square))
   if not sealed_in.is_empty() {
     fail Refusal.visitors(sealed_in.map(visitor => visitor.ticket))

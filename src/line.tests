@@ -119,6 +119,34 @@ test "a square can't be closed while it's a visitor's only way, though the entra
   expect not line.close(at(3, 0))
 }
 
+test "the ropes go back together, wherever a visitor is" {
+  var line = line_with([at(Column(each(0..12)), Row(each(0..6)))])
+  line.open_way_round()
+  line.toggle(first_switchback)
+  before = copy line
+  line.put_ropes_back()
+  expect line.pen == Pen.at_opening() and line.visitors == before.visitors
+}
+
+test "the ropes can't go back while a square of the top row is closed, and can once it reopens" {
+  var line = Line { pen: Pen.new(Set(), closed: at(Column(each(1..=10)), 0)), visitors: [] }
+  before = copy line
+  expect line.put_ropes_back() fails :entrance
+  expect line == before
+  line.reopen()
+  line.put_ropes_back()
+  expect line == Line.new()
+}
+
+test "a refusal to put the ropes back names just those who'd be behind the closed square" {
+  var line = line_with([at(5, 0), at(2, 1)])
+  line.open_way_round()
+  expect line.close(at(3, 0))
+  before = copy line
+  expect line.put_ropes_back() fails :visitors([1])
+  expect line == before
+}
+
 test "visitors walk round a closed square, and that way can't be roped off until it reopens" {
   var line = line_with([at(2, 0)])
   line.open_way_round()

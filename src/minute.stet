@@ -1,4 +1,4 @@
-// The two ways in which a day moves on: a minute passes, or a rope is changed. These terms are for
+// The two ways in which a day moves on: a minute passes, or ropes are changed. These terms are for
 // claims, and never run. Their numbers come from the rules, and not from the game's constants.
 part of day
 

@@ -128,6 +128,13 @@ pub fn Pen.with_closed(self, closed: Square?) -> Pen {
   Pen.new(copy @ropes, closed)
 }
 
+// Returns the pen with the ropes that it had at opening. A closed square stays closed.
+pub fn Pen.with_opening_ropes(self) -> Pen {
+  claim identical(result.ropes, Pen.at_opening().ropes) and result.closed == @closed
+
+  Pen.at_opening().with_closed(@closed)
+}
+
 // Some rope is hooked on a `┊`, across the top of a switchback.
 pub fn Pen.has_switchback_hooked(self) -> Bool {
   @ropes.any(rope => rope is :right_of(square) and square.row == 0 and square.column % 2 == 0)

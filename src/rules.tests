@@ -62,6 +62,27 @@ fn check_rope_change(edit today: Day, rope: Rope) {
   }
 }
 
+// Puts the ropes back on two copies of the day, all at once and by hand. Unhooking comes first, so
+// that a hand is refused only if the opening ropes themselves would seal someone in.
+fn check_putting_back(before: Day, opening: Set<Rope>) {
+  var today = copy before, by_hand = copy before
+  toggle_all(edit by_hand, before.line.pen.ropes.difference(opening))
+  missing = opening.difference(before.line.pen.ropes)
+  if before.line.pen.closed is none {
+    toggle_all(edit by_hand, missing)
+    expect today.put_ropes_back() succeeds
+    expect today == by_hand and today.waits_ahead() == by_hand.waits_ahead()
+  } else {
+    expect toggle_all(edit by_hand, missing) fails _
+    expect today.put_ropes_back() fails _
+    expect today == before
+  }
+}
+
+fn toggle_all(edit today: Day, ropes: Set<Rope>) {
+  for rope in ropes { today.toggle(rope) }
+}
+
 fn check_minute(before: Day, after: Day) {
   ways = plain_distances(before.line.pen.ropes, before.line.pen.closed)
   pairs = openings(before.line.pen.ropes, before.line.pen.closed)
@@ -125,10 +146,12 @@ test "the rules hold all day, however the ropes are changed" (seed: Int, number:
   set_time_limit(120s)
   schedule = Timetable { ..Timetable.for_seed(seed), mishaps: mishap.for_day(number, level) }
   var today = Day.new(schedule), rng = random.new(seed)
+  opening = copy today.line.pen.ropes
   while not today.is_closed() {
     // The top rows are chosen most, since that's where the visitors are.
     square = Square { column: Column(rng.below(12)), row: Row(rng.below(1 + rng.below(6))) }
     check_rope_change(edit today, if rng.chance(0.5) { :right_of(square) } else { :below(square) })
+    if today.minute % 100 == 99 { check_putting_back(today, opening) }
     before = copy today
     today.pass_minute()
     check_minute(before, today)
