@@ -22,6 +22,7 @@ It needs a window of at least 80 by 24. A day takes under four minutes.
 |-|-|
 | arrows | Run from post to post. You're the `@` |
 | `w` `a` `s` `d` | Hook or unhook the rope above, left of, below or right of your post |
+| `o` | Put all the ropes back as they were when the ride opened |
 | `f` | Speed the clock up, or slow it down again |
 | space | Pause, with the pen in sight, or carry on |
 | `?` | Stop the clock, and show the instructions. The right and left arrows turn their pages |
@@ -51,7 +52,8 @@ Each mishap is announced under the pen 30 minutes ahead, and from then on `*` al
 
 In a **cleanup**, a crew comes for an hour to mop the square under `▼▼▼`. They can close it (`▒▒▒`) only
 when it's empty and everyone has another way to the ride, and each minute that they wait costs 1. So
-unhook ropes to open a way round the square, and rope it off if a crowd keeps walking over it.
+unhook ropes to open a way round the square, and rope it off if a crowd keeps walking over it. While
+it's closed, `o` is refused, since the opening ropes leave no way round.
 
 A **held train** stays in the station and goes on filling. It leaves 16 minutes late, in place of the next.
 

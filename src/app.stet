@@ -55,7 +55,9 @@ pub type App {
   // The forecast is never out of date.
   claim @will_stand == forecast(@today)
   // Only the ropes and the clock change the day.
-  claim every method except [toggle_rope, pass_frame] { identical(@today, old @today) }
+  claim every method except [toggle_rope, put_ropes_back, pass_frame] {
+    identical(@today, old @today)
+  }
   claim every method except [pass_frame] {
     @frame == old @frame and @walk_back_ends == old @walk_back_ends
   }
@@ -98,6 +100,16 @@ pub fn App.toggle_rope(edit self, direction: Direction) {
 
   rope = @attendant.rope(direction) else return @show(:fence)
   @today.toggle(rope) catch refusal { return @show(:refused(refusal)) }
+  @notice = none
+  @will_stand = forecast(@today)
+}
+
+pub fn App.put_ropes_back(edit self) {
+  spec wanted = (old @today.line.pen).with_opening_ropes()
+  claim is_rehooked(old @today, @today, wanted)
+  claim if allows(old @today, wanted) { @notice is none } else { @notice is some(:refused(_)) }
+
+  @today.put_ropes_back() catch refusal { return @show(:refused(refusal)) }
   @notice = none
   @will_stand = forecast(@today)
 }

@@ -36,6 +36,7 @@ pub fn show(edit game: App) {
   claim App.pass_frame.calls.size <= 1
   claim before App.pass_frame(now) { is_running(now) }
   claim before App.toggle_rope(now, _) { is_running(now) and not now.today.is_closed() }
+  claim before App.put_ropes_back(now) { is_running(now) and not now.today.is_closed() }
 
   // A stopped day stays as it is, and so do the attendant and the counts behind the advice.
   claim if not is_running(old game) and not (old game).today.is_closed() {
@@ -133,6 +134,7 @@ fn play(edit game: App) {
     if is_typed(rope_key(direction)) { game.toggle_rope(direction) }
   }
 
+  if is_typed('o') { game.put_ropes_back() }
   period = if game.is_fast { fast_frame_time } else { frame_time }
   if ui.every("frame", period) { game.pass_frame() }
   if ui.is_pressed(:char(' ')) { game.mode = :paused }
