@@ -28,10 +28,8 @@ fn show_basics() {
   ui.column(() => {
     explain("arrows", "Run from post to post. You're the @.")
     explain("w a s d", "Hook or unhook the rope above, left, below or right.")
+    explain("o", "Reset all the ropes to how they were when the ride opened.")
     explain("f", "Speed the clock up, or slow it down again.")
-  })
-
-  ui.column(() => {
     explain("*", "Marks a visitor who's going to have to stand.")
     explain("!", "Marks one who's standing still.")
     explain("#", "Marks one who has been overtaken.")

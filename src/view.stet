@@ -203,5 +203,5 @@ fn line_of_keys(game: App) -> (Text, Style) {
   }
 
   speed = if game.is_fast { "slower" } else { "faster" }
-  ("arrows run   w a s d hook or unhook   f {speed}   space pause   ? help   q quit", faint)
+  ("arrows run   w a s d ropes   o reset   f {speed}   space pause   ? help   q quit", faint)
 }

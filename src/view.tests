@@ -958,3 +958,30 @@ test "after o, every minute looks just as it does after putting the ropes back b
     expect player.game == by_hand.game and player.frame().runs() == by_hand.frame().runs()
   }
 }
+
+test "the line of keys names o, and can be read whole at both speeds" {
+  var player = Player.at_minute(0)
+  for speed in ["faster", "slower"] {
+    expect player.screen().lines()[keys_row]
+      == " arrows run   w a s d ropes   o reset   f {speed}   space pause   ? help   q quit"
+    player.press("f")
+  }
+}
+
+test "the first page of the instructions names o with the other keys, and can be read whole" {
+  var player = Player.at_opening()
+  player.press(each("", " ?"))
+  player.expect_whole([
+    dashboard.header(player.game),
+    "Visitors take the shortest open way to the ride.",
+    "arrows   Run from post to post. You're the @.",
+    "w a s d  Hook or unhook the rope above, left, below or right.",
+    "o        Reset all the ropes to how they were when the ride opened.",
+    "f        Speed the clock up, or slow it down again.",
+    "so that you have them for the next.",
+    "spill -2   grievance -1",
+    "→ levels and mishaps   space ",
+    "q quit",
+  ])
+  expect player.screen().lines()[22].ends_with("╯") and not player.screen().contains("…")
+}

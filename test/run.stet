@@ -34,6 +34,8 @@ fn main() {
   wait_for(terminal, edit screen, "bus stop")
   terminal.add("\x1b[C\x1b[Cwf".bytes)
   wait_for(terminal, edit screen, "Walk         21")
+  terminal.add("o".bytes)
+  wait_for(terminal, edit screen, "Walk         11")
   wait_for(terminal, edit screen, "TOURS")
   terminal.add("q".bytes)
   wait_for(terminal, edit screen, "Quit in the middle of the day?")
