@@ -212,18 +212,37 @@ fn SideBySide.toggle_rope(edit self, at: Post, direction: Direction) {
   @sealed_in = []
   match at.rope(direction) {
     none => expect @game.notice is some(:fence)
-    some(rope) => match @park.toggle(rope) {
-      none => expect @game.notice is none
-      some([]) => expect @game.notice is some(:refused(:entrance))
-      some(sealed_in) => {
-        @sealed_in = sealed_in.map(guest => guest.number)
-        expect @game.notice is some(:refused(:visitors(tickets)))
-          and tickets.map(ticket => Int(ticket)).sorted() == @sealed_in
-      }
+    some(rope) => {
+      refused = @park.toggle(rope)
+      @check_notice(refused)
     }
   }
 
   @compare()
+}
+
+fn SideBySide.put_ropes_back(edit self) {
+  (attendant, frame) = (@game.attendant, @game.frame)
+  @game.put_ropes_back()
+  expect @game.attendant == attendant and @game.frame == frame
+  refused = @park.put_ropes_back()
+  expect (refused is none) == (@park.closed is none)
+  @check_notice(refused)
+  @compare()
+}
+
+// `refused` is what the plain park said to the same change.
+fn SideBySide.check_notice(edit self, refused: List<Guest>?) {
+  @sealed_in = []
+  match refused {
+    none => expect @game.notice is none
+    some([]) => expect @game.notice is some(:refused(:entrance))
+    some(sealed_in) => {
+      @sealed_in = sealed_in.map(guest => guest.number)
+      expect @game.notice is some(:refused(:visitors(tickets)))
+        and tickets.map(ticket => Int(ticket)).sorted() == @sealed_in
+    }
+  }
 }
 
 fn SideBySide.pass_minute(edit self) {
@@ -232,8 +251,9 @@ fn SideBySide.pass_minute(edit self) {
   @compare()
 }
 
-// Plays a whole day, and tries a rope about once in `pace` minutes.
-fn play_at_random(seed: Seed, level: Level, pace: Int) -> Day {
+// Plays a whole day, and tries a rope about once in `pace` minutes. With `uses_o`, the ropes are
+// also put back about once an hour.
+fn play_at_random(seed: Seed, level: Level, pace: Int, uses_o: Bool = false) -> Day {
   var both = SideBySide.new(App.new(seed, level)), rng = random.new(seed)
   for _ in 0..600 {
     if rng.below(pace) == 0 {
@@ -242,6 +262,7 @@ fn play_at_random(seed: Seed, level: Level, pace: Int) -> Day {
       both.toggle_rope(at, Direction.all[rng.below(4)])
     }
 
+    if uses_o and rng.below(60) == 0 { both.put_ropes_back() }
     both.pass_minute()
   }
 
@@ -260,6 +281,24 @@ table Pace | minutes: Int {
 test "the game agrees with a plain park all day" (seed: Seed, level: Level, pace: Pace) {
   set_time_limit(120s)
   _ = play_at_random(seed, level, pace.minutes)
+}
+
+test "they agree when the ropes are put back now and then too" (seed: Seed, level: Level) {
+  set_time_limit(120s)
+  _ = play_at_random(seed, level, Pace.frantic.minutes, uses_o: true)
+}
+
+test "they agree when the ropes are put back in every minute of a cleanup" {
+  var both = SideBySide.new(App.new(42, 2))
+  for column in [3, 4] { both.toggle_rope(Post { column, row: 1 }, :down) }
+  for _ in 0..60 { both.pass_minute() }
+  while both.park.closed is not none {
+    both.put_ropes_back()
+    both.pass_minute()
+  }
+
+  both.put_ropes_back()
+  expect both.park.minute == 120 and both.park.ropes == both.park.ropes_at_opening
 }
 
 test "such a day can have spills, cutting and riders in every mood" {

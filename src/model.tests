@@ -14,6 +14,7 @@ pub data Guest {
 
 pub data Park {
   ropes: Set<Rope>,
+  ropes_at_opening: Set<Rope>,
   // The minutes at which someone comes.
   due: List<Int>,
   // The minutes at which a train is held.
@@ -54,7 +55,7 @@ pub fn Park.new(take ropes: Set<Rope>, take due: List<Int>, day: Int, level: Int
     }
   }
 
-  Park { ropes, due, holds, cleanups }
+  Park { ropes, ropes_at_opening: ropes, due, holds, cleanups }
 }
 
 // What the ropes allow, worked out once so that a forecast needn't repeat it.
@@ -84,6 +85,12 @@ pub fn Guest.mood(self) -> Text {
 pub fn Park.toggle(edit self, rope: Rope) -> List<Guest>? {
   var wanted = copy @ropes
   if wanted.has(rope) { wanted.retain(other => other != rope) } else { wanted.add(rope) }
+  @rehook(wanted)
+}
+
+pub fn Park.put_ropes_back(edit self) -> List<Guest>? { @rehook(@ropes_at_opening) }
+
+fn Park.rehook(edit self, take wanted: Set<Rope>) -> List<Guest>? {
   ways = plain_distances(wanted, @closed)
   sealed_in = @waiting.filter(guest => not ways.has(guest.square))
   if not ways.has(way_in) or not sealed_in.is_empty() { return sealed_in }
