@@ -60,8 +60,12 @@ A **held train** stays in the station and goes on filling. It leaves 16 minutes 
 ## What's proved
 - **Ropes.** No visitor is ever sealed in, and the entrance always has a way to the ride. A rope change
   inside the fence is refused just when it would break that, and then the day stays as it was. Otherwise
-  just the one rope on that side of the attendant's post changes. No rope changes while the clock is
-  stopped or after closing.
+  `w`, `a`, `s` or `d` changes just the one rope on that side of the attendant's post. No rope changes
+  while the clock is stopped or after closing.
+- **Putting the ropes back.** Unless a square is closed, `o` is never refused, and leaves just the ropes
+  that a day opens with. Unless it's refused, it clears any notice. It never moves a visitor, the
+  attendant, the clock or the score, or reopens a square. That it's always refused while a square is
+  closed, and that the day goes on as if the ropes had been put back by hand, are only tested.
 - **Walking.** In each minute, everyone who doesn't board either stands or takes one step along a
   shortest open way, never through a rope or a closed square. They stand only if each such step is
   taken, by someone who's standing too or who arrived earlier. Two never share a square.
@@ -110,7 +114,9 @@ of the advice, what the other keys do, or when a frame is due.
   After every move they compare who's marked `*`, which of two equally short steps is taken, whom a
   refusal names, the score, the tallies, the drawn ropes, the marked and closed squares, the visitors
   with their colors and the advice about spills and the crew, and at closing time the report. They check
-  the proved rules of a day again too.
+  the proved rules of a day again too. Some of those days use `o` as well.
+- After `o`, the day equals one whose ropes were put back by hand, on random days at every level. On
+  four sample days, so does the screen in every minute until closing.
 - On those days, the advice names only marks that are on the screen, and unhooking when it says to
   gives nobody a long stand.
 - On other random days, the header, the announcements, the advice and the report fit whole in a window

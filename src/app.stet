@@ -5,7 +5,7 @@ import ./day { Day, allows, is_next_minute, is_rehooked }
 import ./level { Level, level_after }
 import ./line { Refusal }
 import ./mishap
-import ./pen { Direction, entrance }
+import ./pen { Direction, Pen, entrance }
 import ./post { Post }
 import ./score
 import ./timetable { Timetable }
@@ -108,6 +108,14 @@ pub fn App.put_ropes_back(edit self) {
   spec wanted = (old @today.line.pen).with_opening_ropes()
   claim is_rehooked(old @today, @today, wanted)
   claim if allows(old @today, wanted) { @notice is none } else { @notice is some(:refused(_)) }
+
+  // Only ropes move, whether or not it's refused.
+  claim @attendant == old @attendant and @today.line.visitors == old @today.line.visitors
+  claim @today.minute == old @today.minute and score.points(@today) == score.points(old @today)
+  claim @today.line.pen.closed == old @today.line.pen.closed
+
+  // Only a closed square can stand in the way.
+  claim if @today.line.pen.closed is none { @today.line.pen.ropes == Pen.at_opening().ropes }
 
   @today.put_ropes_back() catch refusal { return @show(:refused(refusal)) }
   @notice = none

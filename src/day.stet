@@ -46,6 +46,7 @@ pub fn Day.new(take schedule: Timetable) -> Day {
   claim result.minute == 0 and result.arrivals == 0 and result.departed.is_empty()
   claim result.timetable == old schedule
   claim result.crew_waits == 0 and result.line.pen.closed is none
+  claim identical(result.line.pen, Pen.at_opening())
 
   Day { timetable: schedule, line: Line.new(), boarding: Boarding.new() }
 }

@@ -91,21 +91,39 @@ pub fn Pen.new(take ropes: Set<Rope>, closed: Square? = none) -> Pen {
 // switchbacks, each of which is put to use by hooking one rope across that row.
 pub fn Pen.at_opening() -> Pen {
   claim result.has_way_from(entrance) and result.closed is none
+  claim is_clear_up_and_along(result.ropes)
 
   var ropes = Set<Rope>()
   for column in 0..columns - 1 {
-    invariant every square: Square {
-      if ropes.has(:right_of(square)) { square.row > 0 }
-    }
+    invariant is_clear_up_and_along(ropes)
 
     lowest = if column % 2 == 0 { rows - 2 } else { rows - 1 }
     for row in 1..=lowest { ropes.add(:right_of(Square { column, row })) }
   }
 
   opening = Pen.new(ropes)
-  spec top_row = range_list(0, columns).map(column => Square { column, row: 0 })
-  proof no_way_is_shorter(opening, top_row)
+  proof way_up_and_along(opening, entrance)
   opening
+}
+
+// No rope crosses a column, or the top row.
+spec fn is_clear_up_and_along(ropes: Set<Rope>) -> Bool {
+  every square: Square {
+    not ropes.has(:below(square)) and (square.row > 0 or not ropes.has(:right_of(square)))
+  }
+}
+
+// From any square, one can then walk up to the top row, and along it to the gate.
+proof fn way_up_and_along(pen: Pen, from: Square) {
+  require is_clear_up_and_along(pen.ropes), pen.closed is none
+  claim pen.has_way_from(from)
+  decreases from.row + columns - from.column
+
+  if from.row > 0 {
+    way_up_and_along(pen, Square { ..from, row: from.row - 1 })
+  } else if from != gate {
+    way_up_and_along(pen, Square { ..from, column: from.column + 1 })
+  }
 }
 
 // Returns the pen with this rope hooked if it wasn't, or unhooked if it was.
@@ -131,6 +149,11 @@ pub fn Pen.with_closed(self, closed: Square?) -> Pen {
 // Returns the pen with the ropes that it had at opening. A closed square stays closed.
 pub fn Pen.with_opening_ropes(self) -> Pen {
   claim identical(result.ropes, Pen.at_opening().ropes) and result.closed == @closed
+  claim every square: Square {
+    if @closed is none { result.has_way_from(square) }
+  } by {
+    if @closed is none { way_up_and_along(result, square) }
+  }
 
   Pen.at_opening().with_closed(@closed)
 }
