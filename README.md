@@ -58,24 +58,28 @@ it's closed, `o` is refused, since the opening ropes leave no way round.
 A **held train** stays in the station and goes on filling. It leaves 16 minutes late, in place of the next.
 
 ## What's proved
+The proofs are about what happens in the game. Which key does what, and how the game is drawn, are only
+tested, apart from the rule about quitting.
+
 - **Ropes.** No visitor is ever sealed in, and the entrance always has a way to the ride. A rope change
   inside the fence is refused just when it would break that, and then the day stays as it was. Otherwise
-  `w`, `a`, `s` or `d` changes just the one rope on that side of the attendant's post. No rope changes
-  while the clock is stopped or after closing.
-- **Putting the ropes back.** Unless a square is closed, `o` is never refused, and leaves just the ropes
+  hooking or unhooking changes just the one rope on the chosen side of the attendant's post. No rope
+  changes after closing.
+- **Putting the ropes back.** Unless a square is closed, this is never refused, and leaves just the ropes
   that a day opens with. Unless it's refused, it clears any notice. It never moves a visitor, the
   attendant, the clock or the score, or reopens a square. That it's always refused while a square is
   closed, and that the day goes on as if the ropes had been put back by hand, are only tested.
 - **Walking.** In each minute, everyone who doesn't board either stands or takes one step along a
   shortest open way, never through a rope or a closed square. They stand only if each such step is
-  taken, by someone who's standing too or who arrived earlier. Two never share a square.
+  taken, by someone who's standing too or who arrived earlier, or if they're at the gate and the train
+  is full. Two never share a square.
 - **Moods.** A visitor gets more upset in just those minutes in which they stand, or are overtaken by
   someone new. Their mood turns at the limits in NOTES.md, and never improves. Nobody boards ahead of an
   earlier arrival in the pen without upsetting them.
-- **Arriving.** Each newcomer gets the next ticket, and spills just when the entrance is taken once the
-  line has moved. Whether someone is due in that minute is up to the timetable, which is only tested.
-- **Boarding.** The visitor at the gate boards just when there's a seat, and nobody else does. The record
-  gets that visitor's ticket, and the train their mood. Trains take six at most, and leave every 16
+- **Arriving.** Newcomers are numbered in the order that they come. One spills just when the entrance is
+  still taken once the line has moved. When they come is up to the timetable, which is only tested.
+- **Boarding.** The visitor at the gate boards just when there's a seat, and nobody else does. Each rider
+  is recorded in turn, with the mood that they boarded in. Trains take six at most, and leave every 16
   minutes unless they're held, and at closing time. A held train keeps its riders.
 - **Cleanups.** Nobody is ever on a closed square, and no closing or reopening seals anyone in or cuts off
   the entrance. In each minute of its hour, after all else, a crew's square closes just when it's empty
@@ -87,8 +91,8 @@ A **held train** stays in the station and goes on filling. It leaves 16 minutes 
 - **Fair warning.** Whenever a crew is here or a train is held, that mishap is on the list of those
   announced, and was in each of the 30 minutes before. None starts less than 30 minutes after opening.
   Drawing that list, and which mishaps each level and day has, are only tested.
-- **The head count.** Nobody leaves the pen except by boarding. No ticket is in the record twice, in the
-  pen twice, or in both. The number who came equals the riders, plus the spills, plus those in the pen.
+- **The head count.** Nobody leaves the pen except by boarding. Nobody rides twice, is in the pen twice,
+  or is there after riding. The number who came equals the riders, plus the spills, plus those in line.
 - **Grievances** are exactly the pairs of riders who boarded in the opposite order from their arrival,
   and the worst case is a rider who saw the most later arrivals board first. Cutting ahead of someone
   who's still in line at closing isn't counted.
@@ -96,7 +100,8 @@ A **held train** stays in the station and goes on filling. It leaves 16 minutes 
   Nothing but the clock and the ropes changes a day, and the forecast behind `*` is never out of date.
   What that forecast says is only tested.
 - **Stopping.** While the game is paused, shows the instructions or asks about quitting, the day and
-  the attendant stay just as they are. That the key which stops it changes nothing else is only tested.
+  the attendant stay just as they are. That the key which stops it changes nothing else is only tested,
+  and so is that the clock and the ropes stop in a window that's too small.
 - **Quitting.** From the ride's opening until it closes, in a window that's large enough, the game quits
   only at a `y` to the question, which only a `q` brings up, and no key starts a new day. That leaves out
   Ctrl-C and signals, which always end it. Reading the keys, and that `y` does quit, are only tested.
@@ -105,9 +110,8 @@ A **held train** stays in the station and goes on filling. It leaves 16 minutes 
   minutes, behind any jam, and shows at no other time. All this leaves out the times when there's a
   refusal or the notice about the fence. That those show and then go away is only tested.
 
-src/minute.stet and src/turn.stet say exactly what a minute does. The proofs stop at the game's state:
-they don't cover how it's drawn or reported, the riders' points, the stars, the choice of level, the rest
-of the advice, what the other keys do, or when a frame is due.
+src/minute.stet and src/turn.stet say exactly what a minute does. The proofs don't cover the report,
+the riders' points, the stars, the choice of level, the rest of the advice, or the speed of the clock.
 
 ## What's only tested
 - Whole days of random rope changes are played at every level beside a plain model, src/model.tests.
