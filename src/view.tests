@@ -22,6 +22,11 @@ const walked_back = " Someone spilled, because the line walked back through the 
 const jammed = " The entrance is jammed! Whoever comes now spills onto the midway."
 const crew_waiting = " The crew is waiting. Open a way round the marked square, and keep it clear."
 const starred = " Those marked * will have to stand. Hook a rope in front of the first of them."
+const all_well = " All is well."
+const unhook = " The cars are leaving half empty. Unhook the switchbacks that nobody is in."
+
+const unhook_others =
+  " The cars are leaving half empty. Unhook empty switchbacks, except by the ▼▼▼."
 
 type Player { game: App, session: ui.Session }
 
@@ -984,4 +989,42 @@ test "the first page of the instructions names o with the other keys, and can be
     "q quit",
   ])
   expect player.screen().lines()[22].ends_with("╯") and not player.screen().contains("…")
+}
+
+// Lets the clock run through these minutes, and expects this advice in each.
+fn Player.expect_advice_during(edit self, first: Int, last: Int, advice: Str) {
+  for minute in first..=last {
+    @skip_to(minute)
+    expect @screen().lines()[advice_row] == advice
+  }
+}
+
+// At 10:30 on day 136, presses these keys, opens a way round the marked square and ropes it off.
+fn Player.roping_off(first_keys: Str) -> Player {
+  var player = Player.of(App.new(136, 2))
+  player.skip_to(30)
+  player.press("{first_keys}{right.repeat(6)}sw{right}s{left}")
+  player
+}
+
+test "the advice doesn't say to unhook the rope that keeps people off the marked square" {
+  var player = Player.roping_off("")
+  player.expect_advice_during(30, 42, all_well)
+  player.expect_report(["Crew kept waiting 6", "Score 228"])
+}
+
+test "with another ┊ hooked too, the advice says to leave the one by the mark" {
+  var player = Player.roping_off("w")
+  player.expect_advice_during(30, 42, unhook_others)
+}
+
+test "the ┊ beside a cleanup's square stops counting once the mark is up" {
+  var player = Player.at_minute(0, level: 2)
+  player.press("{right}{right}w")
+  player.expect_advice_during(16, 29, unhook)
+  player.expect_advice_during(30, 37, all_well)
+
+  player = Player.at_minute(0, level: 1)
+  player.press("{right}{right}w")
+  player.expect_advice_during(16, 36, unhook)
 }
