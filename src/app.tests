@@ -60,7 +60,8 @@ fn SideBySide.compare(self) {
   check_advice(advice, drawing.text())
   check_spill_advice(@game, @park)
   check_crew_advice(@game, @park)
-  if advice.contains("Unhook the switchbacks") { check_unhooking(@park) }
+  if advice.starts_with("The cars") { check_unhooking(advice, @park) }
+  if advice == "All is well." { expect not @park.is_unhooking_due() }
 }
 
 // Returns the number that follows a label at the start of a line.
@@ -176,17 +177,21 @@ fn check_crew_advice(game: App, park: Park) {
   }
 }
 
-// A player who unhooks the empty switchbacks when told to gives nobody a long stand.
-fn check_unhooking(take park: Park) {
-  expect [0, 2, 4, 6, 8, 10].any(column => park.ropes.has(:right_of(Square { column, row: 0 })))
+// A player who unhooks the empty switchbacks as told gives nobody a long stand, and opens neither
+// side of the crew's square.
+fn check_unhooking(advice: Str, take park: Park) {
+  spares_marked = advice.ends_with("except by the ▼▼▼.")
+  expect park.is_unhooking_due() and spares_marked == (park.marked() is not none)
+  by_the_mark = park.ropes_by_the_mark()
   for number in 0..6 {
     rope = pen.Rope.right_of(Square { column: 2 * number, row: 0 })
     is_in_use =
       park.waiting.any(guest => guest.square.column / 2 == number and guest.square.row > 0)
-    if park.ropes.has(rope) and not is_in_use { _ = park.toggle(rope) }
+    if is_in_use or (spares_marked and by_the_mark.has(rope)) { continue }
+    if park.ropes.has(rope) { _ = park.toggle(rope) }
   }
 
-  expect park.starred().is_empty()
+  expect park.starred().is_empty() and park.ropes_by_the_mark() == by_the_mark
 }
 
 fn check_report(text: Str, park: Park) {

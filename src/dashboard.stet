@@ -3,7 +3,7 @@ import extra/tui { Frame, Style }
 import ./app { App, Notice }
 import ./day { Day, seats }
 import ./mishap { Mishap }
-import ./pen { Pen, entrance }
+import ./pen { Pen, Rope, Square, entrance }
 import ./score
 import ./timetable { closing_time }
 
@@ -87,6 +87,22 @@ pub fn advice(game: App) -> (Text, Style) {
       and not game.today.line.is_jammed()
       and game.today.minute >= game.walk_back_ends)
 
+  // The advice to unhook is never about a ┊ beside a marked square. Some other one is hooked, and
+  // the exception is spelled out just when there's a mark.
+  spec says_to_spare =
+    result.0 == "The cars are leaving half empty. Unhook empty switchbacks, except by the ▼▼▼."
+  claim if result.0.starts_with("The cars") {
+    says_to_spare == any square: Square { is_marked(game.today, square) }
+  }
+
+  claim if result.0.starts_with("The cars") {
+    any rope in game.today.line.pen.ropes {
+      is_dotted(rope) and every square: Square {
+        not (is_marked(game.today, square) and is_beside(rope, square))
+      }
+    }
+  }
+
   if game.notice is some(notice) { return (describe(notice), Style { color: :red, bold: true }) }
   today = game.today
   marks = today.line.visitors.map(each => game.mark(each))
@@ -108,6 +124,22 @@ pub fn advice(game: App) -> (Text, Style) {
   } else {
     ("All is well.", Style { dim: true })
   }
+}
+
+// The square has ▼▼▼ above it.
+spec fn is_marked(today: Day, square: Square) -> Bool {
+  any each in today.timetable.mishaps {
+    each.kind == :cleanup(square) and each.starts - 30 <= today.minute < each.starts + 60
+  }
+}
+
+// The rope's place is one of the six ┊.
+spec fn is_dotted(rope: Rope) -> Bool {
+  rope is :right_of(left) and left.row == 0 and left.column % 2 == 0
+}
+
+spec fn is_beside(rope: Rope, square: Square) -> Bool {
+  rope is :right_of(left) and left.row == square.row and 0 <= square.column - left.column <= 1
 }
 
 // A crowd may have come since the last train left, and a switchback that's still empty may be for

@@ -189,6 +189,26 @@ pub fn Park.spill_advice(self) -> Text? {
   }
 }
 
+// The places of the six ┊.
+fn dotted() -> List<Rope> {
+  [0, 2, 4, 6, 8, 10].map(column => Rope.right_of(Square { column: Column(column), row: 0 }))
+}
+
+// The ropes that are hooked on the left and the right of the marked square.
+pub fn Park.ropes_by_the_mark(self) -> List<Rope> {
+  square = @marked() else return []
+  sides = [Rope.right_of(Square { ..square, column: Column(square.column - 1) }), :right_of(square)]
+  sides.filter(rope => @ropes.has(rope))
+}
+
+// The advice says to unhook, unless it has something more pressing to say.
+pub fn Park.is_unhooking_due(self) -> Bool {
+  last_riders = @trains.last() else return false
+  last_riders <= 3
+    and @seated() + @waiting.size <= 6
+    and dotted().any(rope => @ropes.has(rope) and not @ropes_by_the_mark().has(rope))
+}
+
 // Those who'd stand five minutes or more if no rope changed, nobody else came and the only mishaps
 // were those that have been announced.
 pub fn Park.starred(self) -> List<Int> {
