@@ -24,6 +24,7 @@
 13. `o` moves only ropes: never a visitor, the attendant, the clock or the score.
 14. After `o` has put the ropes back, the day goes on exactly as if the player had put them back by hand
     in that minute.
+15. The advice never says to unhook the `┊` beside a marked square.
 
 ## Other rules
 - The ride is open from 10 am to 8 pm. The last train leaves at closing time, with whoever is on it.
@@ -56,7 +57,8 @@
 - A visitor shows one mark at most: `!` before `*`, and `*` before `#`. The line of advice names only
   marks that are on the screen, and says that all is well only when there are none.
 - The advice to unhook comes when some `┊` is hooked, the last train left at least half empty, and
-  everyone in the pen fits on the next.
+  everyone in the pen fits on the next. While a square is marked `▼▼▼`, the `┊` on its side doesn't
+  count, and the advice ends "except by the ▼▼▼." whether or not that one is hooked.
 - While a refusal is shown, those who'd have been sealed in are lit in red, wherever they walk.
 - The five stars take 35, 55, 70, 82 and 92 percent of a perfect score, which is 3 for each who came.
 - The attendant ducks under ropes and is in nobody's way. There's no limit on ropes, and the fence

@@ -11,6 +11,10 @@ const opening_hour = 10
 const timeline_width = 40
 const tally_width = 15
 const crew_advice = "The crew is waiting. Open a way round the marked square, and keep it clear."
+const unhook_advice = "The cars are leaving half empty. Unhook the switchbacks that nobody is in."
+
+const careful_unhook_advice =
+  "The cars are leaving half empty. Unhook empty switchbacks, except by the ▼▼▼."
 
 pub fn clock(minute: Int) -> Text {
   hour = opening_hour + minute / 60
@@ -106,6 +110,7 @@ pub fn advice(game: App) -> (Text, Style) {
   if game.notice is some(notice) { return (describe(notice), Style { color: :red, bold: true }) }
   today = game.today
   marks = today.line.visitors.map(each => game.mark(each))
+  marked = today.timetable.marked_squares(today.minute)
   warning = Style { color: :yellow }
   if today.line.is_jammed() {
     ("The entrance is jammed! Whoever comes now spills onto the midway.", Style { color: :red })
@@ -119,8 +124,8 @@ pub fn advice(game: App) -> (Text, Style) {
     ("Those marked # were overtaken. Let a switchback empty before you unhook it.", warning)
   } else if marks.has(:standing) {
     ("Those marked ! are standing still, which sours their mood.", warning)
-  } else if is_running_light(today) and today.line.pen.has_switchback_hooked() {
-    ("The cars are leaving half empty. Unhook the switchbacks that nobody is in.", warning)
+  } else if is_running_light(today) and today.line.pen.has_switchback_hooked(away_from: marked) {
+    (if marked.is_empty() { unhook_advice } else { careful_unhook_advice }, warning)
   } else {
     ("All is well.", Style { dim: true })
   }

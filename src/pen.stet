@@ -25,6 +25,10 @@ pub table Direction | across: Int | along: Int {
 // A place for a rope, named by the square whose side it runs along.
 pub type Rope = right_of(Square) | below(Square)
 
+// The places marked `┊`, where one rope puts a switchback to use.
+pub const switchbacks: List<Rope> =
+  List.filled_by(columns / 2, at => Rope.right_of(Square { column: Column(2 * at), row: 0 }))
+
 pub type Pen {
   pub readonly ropes: Set<Rope>,
   // The square that's being mopped. No way leads through it.
@@ -158,9 +162,16 @@ pub fn Pen.with_opening_ropes(self) -> Pen {
   Pen.at_opening().with_closed(@closed)
 }
 
-// Some rope is hooked on a `┊`, across the top of a switchback.
-pub fn Pen.has_switchback_hooked(self) -> Bool {
-  @ropes.any(rope => rope is :right_of(square) and square.row == 0 and square.column % 2 == 0)
+// Some rope is hooked on a `┊`, across the top of a switchback, and beside none of these squares.
+pub fn Pen.has_switchback_hooked(self, away_from: [Square]) -> Bool {
+  switchbacks.any(rope => @ropes.has(rope) and not away_from.any(square => has_side(square, rope)))
+}
+
+// The rope's place is on the square's left or right.
+fn has_side(square: Square, rope: Rope) -> Bool {
+  rope is :right_of(left)
+    and left.row == square.row
+    and (left.column == square.column or left.column + 1 == square.column)
 }
 
 pub fn Pen.has_way_from(self, square: Square) -> Bool {

@@ -99,8 +99,7 @@ fn arrow(from: Square, to: Square) -> Str {
 
 // The mark is on the fence above the square, since a visitor takes up all of the square itself.
 fn draw_cleanup(edit frame: Frame, today: Day) {
-  for coming in today.timetable.announced(today.minute) {
-    :cleanup(square) = coming.kind else continue
+  for square in today.timetable.marked_squares(today.minute) {
     (x, y) = corner(square)
     frame.put(x + 1, y, cleanup_mark, mishap_style)
   }

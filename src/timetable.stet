@@ -68,6 +68,17 @@ pub fn Timetable.announced(self, minute: Int) -> List<Mishap> {
   @mishaps.filter(each => each.is_announced(minute))
 }
 
+// Returns the squares of the cleanups that are announced.
+pub fn Timetable.marked_squares(self, minute: Int) -> List<Square> {
+  claim every square: Square {
+    result.has(square) == any each in @mishaps {
+      each.kind == :cleanup(square) and each.starts - 30 <= minute < each.starts + 60
+    }
+  }
+
+  @announced(minute).filter_map(each => if each.kind is :cleanup(square) { square } else { none })
+}
+
 pub fn Timetable.is_train_held(self, minute: Int) -> Bool {
   claim result == any each in @mishaps {
     each.kind is :held_train and each.starts <= minute < each.starts + 16

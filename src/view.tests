@@ -775,7 +775,7 @@ test "a long way with no ┊ hooked brings no advice to unhook" {
   player.skip_to(70)
   expect player.tally("Walk") == 13 and player.screen().contains("All is well.")
   player.press("{right}w")
-  expect player.screen().contains("Unhook the switchbacks")
+  expect player.screen().lines()[advice_row] == unhook_others
 }
 
 test "the second page of the instructions explains levels and mishaps, and fits" {
