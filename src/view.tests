@@ -22,6 +22,7 @@ const walked_back = " Someone spilled, because the line walked back through the 
 const jammed = " The entrance is jammed! Whoever comes now spills onto the midway."
 const crew_waiting = " The crew is waiting. Open a way round the marked square, and keep it clear."
 const starred = " Those marked * will have to stand. Hook a rope in front of the first of them."
+const none_left = " Those marked * will have to stand. No switchback is left to add for them."
 const all_well = " All is well."
 const unhook = " The cars are leaving half empty. Unhook the switchbacks that nobody is in."
 
@@ -1027,4 +1028,31 @@ test "the ┊ beside a cleanup's square stops counting once the mark is up" {
   player = Player.at_minute(0, level: 1)
   player.press("{right}{right}w")
   player.expect_advice_during(16, 36, unhook)
+}
+
+// A player who hooks this many switchbacks at 10:00, from the entrance on.
+fn Player.hooking_first(count: Int) -> Player {
+  var player = Player.at_minute(0)
+  player.press("w" + "{right}{right}w".repeat(count - 1))
+  player
+}
+
+test "with all six switchbacks hooked, the advice never says to hook a rope" {
+  var player = Player.hooking_first(6)
+  for minute in 0..closing_time {
+    player.skip_to(minute)
+    advice = player.screen().lines()[advice_row]
+    expect not advice.contains("Hook a rope")
+    if minute is 44..=523 { expect advice == none_left }
+  }
+
+  player.expect_report(["Score 353"])
+}
+
+test "a free ┊ is no help unless it's in front of a *" {
+  var player = Player.at_minute(0)
+  player.press("{right.repeat(10)}w")
+  player.expect_advice_during(38, 53, starred)
+  player.expect_advice_during(54, 59, none_left)
+  expect player.screen().count("┊") == 5
 }
