@@ -60,6 +60,7 @@ fn SideBySide.compare(self) {
   check_advice(advice, drawing.text())
   check_spill_advice(@game, @park)
   check_crew_advice(@game, @park)
+  if advice.contains("marked *") { check_hooking(advice, @park, starred) }
   if advice.starts_with("The cars") { check_unhooking(advice, @park) }
   if advice == "All is well." { expect not @park.is_unhooking_due() }
 }
@@ -174,6 +175,16 @@ fn check_crew_advice(game: App, park: Park) {
     expect advice.starts_with("The crew is waiting.") and style.color == :red
   } else {
     expect not advice.contains("crew")
+  }
+}
+
+// The player is sent to hook a rope just when some ┊ would give a * a longer walk.
+fn check_hooking(advice: Str, park: Park, starred: [Int]) {
+  shown = park.waiting.filter(guest => starred.has(guest.number) and not guest.is_standing)
+  if park.can_add_switchback_for(shown) {
+    expect advice.ends_with("Hook a rope in front of the first of them.")
+  } else {
+    expect advice.ends_with("No switchback is left to add for them.")
   }
 }
 

@@ -1,11 +1,12 @@
 // The words and numbers around the pen: the clock, the tallies, the mishaps and a line of advice.
 import extra/tui { Frame, Style }
 import ./app { App, Notice }
-import ./day { Day, seats }
+import ./day { Day, allows, seats }
 import ./mishap { Mishap }
 import ./pen { Pen, Rope, Square, entrance }
 import ./score
 import ./timetable { closing_time }
+import ./turn { steps_left }
 
 const opening_hour = 10
 const timeline_width = 40
@@ -91,6 +92,15 @@ pub fn advice(game: App) -> (Text, Style) {
       and not game.today.line.is_jammed()
       and game.today.minute >= game.walk_back_ends)
 
+  // It asks for a rope only if a switchback would help, and gives up only if none would.
+  claim if result.0 == "Those marked * will have to stand. Hook a rope in front of the first of them." {
+    any rope: Rope { would_help(game, rope) }
+  }
+
+  claim if result.0 == "Those marked * will have to stand. No switchback is left to add for them." {
+    every rope: Rope { not would_help(game, rope) }
+  }
+
   // The advice to unhook is never about a ┊ beside a marked square. Some other one is hooked, and
   // the exception is spelled out just when there's a mark.
   spec says_to_spare =
@@ -129,6 +139,18 @@ pub fn advice(game: App) -> (Text, Style) {
   } else {
     ("All is well.", Style { dim: true })
   }
+}
+
+// This is an unhooked ┊. Hooking it is allowed, and lengthens the way of someone who's shown with *.
+spec fn would_help(game: App, rope: Rope) -> Bool {
+  layout = game.today.line.pen
+  is_dotted(rope)
+    and not layout.ropes.has(rope)
+    and allows(game.today, layout.toggled(rope))
+    and any each in game.today.line.visitors {
+      game.mark(each) is :will_stand
+        and steps_left(layout.toggled(rope), each) > steps_left(layout, each)
+    }
 }
 
 // The square has ▼▼▼ above it.

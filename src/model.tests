@@ -194,6 +194,17 @@ fn dotted() -> List<Rope> {
   [0, 2, 4, 6, 8, 10].map(column => Rope.right_of(Square { column: Column(column), row: 0 }))
 }
 
+// Tries each unhooked ┊ by itself, to see whether it gives one of these guests a longer way.
+pub fn Park.can_add_switchback_for(self, guests: [Guest]) -> Bool {
+  was = plain_distances(@ropes, @closed)
+  dotted().any(rope => {
+    var tried = copy self
+    if @ropes.has(rope) or tried.toggle(rope) is not none { return false }
+    now = plain_distances(tried.ropes, @closed)
+    guests.any(guest => now[guest.square] > was[guest.square])
+  })
+}
+
 // The ropes that are hooked on the left and the right of the marked square.
 pub fn Park.ropes_by_the_mark(self) -> List<Rope> {
   square = @marked() else return []
