@@ -24,7 +24,8 @@
 13. `o` moves only ropes: never a visitor, the attendant, the clock or the score.
 14. After `o` has put the ropes back, the day goes on exactly as if the player had put them back by hand
     in that minute.
-15. The advice never says to unhook the `┊` beside a marked square.
+15. The advice never asks for a switchback that can't be added, or to unhook the one beside a marked
+    square.
 
 ## Other rules
 - The ride is open from 10 am to 8 pm. The last train leaves at closing time, with whoever is on it.
@@ -56,6 +57,9 @@
   allows for the mishaps announced so far, including a square's closing and reopening, and no others.
 - A visitor shows one mark at most: `!` before `*`, and `*` before `#`. The line of advice names only
   marks that are on the screen, and says that all is well only when there are none.
+- The advice about `*` says to hook a rope only if some unhooked `┊` could be hooked without a refusal,
+  and would lengthen the way for someone who's shown with `*`, who needn't be the first of them.
+  Otherwise it says that no switchback is left, in the same place in the order and the same color.
 - The advice to unhook comes when some `┊` is hooked, the last train left at least half empty, and
   everyone in the pen fits on the next. While a square is marked `▼▼▼`, the `┊` on its side doesn't
   count, and the advice ends "except by the ▼▼▼." whether or not that one is hooked.

@@ -35,6 +35,10 @@ crowd comes, hook one in front of the first visitor who's marked `*`, and again 
 Unhook them as they empty, or you'll have none for the next bus. Unhook one too soon, and those behind
 will cut in. Every other rope inside the fence can be changed too.
 
+The advice under the pen says to hook a rope only when that would give a `*` a longer walk. It weighs
+only the six `┊`, one at a time. So when it says that no switchback is left, other ropes, or several
+changes together, may still help.
+
 A visitor is marked `*` if they're going to have to stand, `!` while they stand, and `#` once they've
 been overtaken. Riders score by their mood: `:)` 3, `:|` 2, `:(` 1 and `:O` 0. A spill onto the midway
 costs 2, and a grievance costs 1.

@@ -2,8 +2,9 @@
 import extra/tui { Frame, Style }
 import ./app { App, Notice }
 import ./day { Day, allows, seats }
+import ./line { distance }
 import ./mishap { Mishap }
-import ./pen { Pen, Rope, Square, entrance }
+import ./pen { Pen, Rope, Square, entrance, switchbacks }
 import ./score
 import ./timetable { closing_time }
 import ./turn { steps_left }
@@ -12,6 +13,11 @@ const opening_hour = 10
 const timeline_width = 40
 const tally_width = 15
 const crew_advice = "The crew is waiting. Open a way round the marked square, and keep it clear."
+const hook_advice = "Those marked * will have to stand. Hook a rope in front of the first of them."
+
+const no_switchback_advice =
+  "Those marked * will have to stand. No switchback is left to add for them."
+
 const unhook_advice = "The cars are leaving half empty. Unhook the switchbacks that nobody is in."
 
 const careful_unhook_advice =
@@ -93,7 +99,8 @@ pub fn advice(game: App) -> (Text, Style) {
       and game.today.minute >= game.walk_back_ends)
 
   // It asks for a rope only if a switchback would help, and gives up only if none would.
-  claim if result.0 == "Those marked * will have to stand. Hook a rope in front of the first of them." {
+  claim if result.0
+      == "Those marked * will have to stand. Hook a rope in front of the first of them." {
     any rope: Rope { would_help(game, rope) }
   }
 
@@ -129,7 +136,7 @@ pub fn advice(game: App) -> (Text, Style) {
   } else if today.is_crew_waiting() {
     (crew_advice, Style { color: :red })
   } else if marks.has(:will_stand) {
-    ("Those marked * will have to stand. Hook a rope in front of the first of them.", warning)
+    (if can_add_switchback(game) { hook_advice } else { no_switchback_advice }, warning)
   } else if marks.has(:overtaken) {
     ("Those marked # were overtaken. Let a switchback empty before you unhook it.", warning)
   } else if marks.has(:standing) {
@@ -141,7 +148,8 @@ pub fn advice(game: App) -> (Text, Style) {
   }
 }
 
-// This is an unhooked ┊. Hooking it is allowed, and lengthens the way of someone who's shown with *.
+// This is an unhooked ┊. Hooking it is allowed, and lengthens the way of someone who's shown
+// with *.
 spec fn would_help(game: App, rope: Rope) -> Bool {
   layout = game.today.line.pen
   is_dotted(rope)
@@ -167,6 +175,25 @@ spec fn is_dotted(rope: Rope) -> Bool {
 
 spec fn is_beside(rope: Rope, square: Square) -> Bool {
   rope is :right_of(left) and left.row == square.row and 0 <= square.column - left.column <= 1
+}
+
+fn can_add_switchback(game: App) -> Bool {
+  claim result == any rope: Rope { would_help(game, rope) }
+
+  switchbacks.any(rope => lengthens_way_for_star(game, rope))
+}
+
+// Tries to hook the rope on a copy of the line, so that it's refused just as the player's would be.
+fn lengthens_way_for_star(game: App, rope: Rope) -> Bool {
+  claim if is_dotted(rope) { result == would_help(game, rope) }
+
+  now = game.today.line
+  if now.pen.ropes.has(rope) { return false }
+  var tried = copy now
+  tried.toggle(rope) catch _ { return false }
+  now.visitors.any(each => {
+    game.mark(each) is :will_stand and distance(tried.pen, each) > distance(now.pen, each)
+  })
 }
 
 // A crowd may have come since the last train left, and a switchback that's still empty may be for

@@ -267,6 +267,6 @@ fn is_taken(visitors: [Visitor], square: Square) -> Bool {
   visitors.any(visitor => visitor.square == square)
 }
 
-fn distance(layout: Pen, visitor: Visitor) -> Size {
+pub fn distance(layout: Pen, visitor: Visitor) -> Size {
   layout.distances.get(visitor.square) else panic("nobody is sealed in")
 }
