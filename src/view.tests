@@ -262,6 +262,8 @@ test "in a window that's too small, the game waits and can still be quit" {
   _ = player.screen()
   player.wait(3)
   player.press("q")
+  expect not player.session.has_quit()
+  player.press("y")
   expect player.game.frame == 0 and player.session.has_quit()
 }
 
@@ -443,11 +445,40 @@ test "q asks even before a day's first frame" {
   expect not player.session.has_quit()
 }
 
-test "in a window that's too small, q quits at once even from the question" {
+fn Player.resize(edit self, columns: Int, rows: Int) {
+  @session.resize((columns, rows))
+  _ = @screen()
+}
+
+test "in a window that's too small, q asks, and the question stays up at any size" {
   var player = Player.at_minute(20)
-  player.press(each("", " ", "?", "q"))
-  player.session.resize((79, 24))
+  player.press(each("", " ", "?"))
+  before = copy player.game
+  player.resize(79, 24)
+  request = player.screen()
+  expect request.trim() == "Make the window at least 80 by 24 to play, or press q to quit."
   player.press("q")
+  asking = player.screen()
+  expect asking.trim().lines() == [question.trim(), "Make the window at least 80 by 24 to play."]
+  player.press("q")
+  expect player.screen() == asking and not player.session.has_quit()
+  player.press(each("n", "N", " ", escape))
+  expect player.screen() == request and player.game == before
+
+  player.press("q")
+  player.resize(80, 24)
+  player.wait(3)
+  expect player.screen().lines()[keys_row] == question and player.game.today == before.today
+  player.resize(79, 24)
+  expect player.screen() == asking
+  player.press("y")
+  expect player.session.has_quit()
+}
+
+test "in a window that's too small, q quits at once before the ride opens and after closing" {
+  var player = if each(true, false) { Player.at_opening() } else { Player.at_minute(closing_time) }
+  player.resize(79, 24)
+  player.press(each("q", "Q"))
   expect player.session.has_quit()
 }
 
