@@ -48,12 +48,10 @@ pub fn show(edit game: App) {
       and game.is_fast == old game.is_fast
   }
 
-  // In the middle of a day, only a y to the question quits, unless the window is too small.
+  // In the middle of a day, only a y to the question quits, in a window of any size.
   spec is_mid_day = (old game).mode is not :opening and not (old game).today.is_closed()
   claim before ui.quit() {
-    not is_mid_day
-      or has_room returned false
-      or ((old game).is_asking_to_quit and is_typed('y') returned true)
+    not is_mid_day or ((old game).is_asking_to_quit and is_typed('y') returned true)
   }
 
   // Only a q brings the question up, and no key swaps the day for a new one.

@@ -482,16 +482,19 @@ test "in a window that's too small, q quits at once before the ride opens and af
   expect player.session.has_quit()
 }
 
-test "no one key ends the day, and the question ignores all but its answers" {
+test "no one key ends the day in any window, and the question ignores all but its answers" {
   var player = Player.at_minute(20)
   player.press(each("", " ", "?"))
+  (columns, rows) = each((80, 24), (79, 24), (80, 23), (1, 1))
   for code in ' '..='~' {
     key = "{Char(u8(code))}"
     var slipped = Player.of(player.game)
+    slipped.resize(columns, rows)
     slipped.press(key)
     expect not slipped.session.has_quit()
 
     var asked = Player.of(player.game)
+    asked.resize(columns, rows)
     asked.press("q")
     before = copy asked.game
     asked.press(key)
