@@ -14,7 +14,7 @@
 4. Nobody vanishes or is counted twice: everyone who came has ridden, has spilled or is in the pen.
 5. Two visitors never share a square, and a train never takes more riders than it has seats.
 6. Walking never upsets anyone. Standing still and being overtaken always do.
-7. One stray letter never ends a day that's being played.
+7. One stray letter never ends a day that's being played, in a window of any size.
 8. Pausing, reading the instructions or being asked about quitting changes nothing in the day.
 9. In any minute in which someone spills, the advice says why, unless it's showing a refusal or the
    notice about the fence.
@@ -81,8 +81,9 @@
 - From the moment the ride opens until it closes, `q` stops the clock and asks, in place of the line of
   keys. The instructions are put away while it asks. `y` quits, and `n`, space or Esc goes back to just
   what was there before. No other key does anything, not even `q` or Enter. Capitals work too.
-- `q` quits at once before the ride opens, at the closing report and in a window that's too small, even
-  in the middle of a day. Ctrl-C always does.
+- It asks in a window that's too small too, with as much of the question as fits, and then the request
+  for room, which leaves out "or press q to quit". The question stays up when the window is resized.
+- `q` quits at once before the ride opens and after closing, in any window. Ctrl-C always does.
 - Round the instructions and the report, only the top line and the coaster show, so that neither box
   cuts through a word, a tally or the advice. The only line of keys is the one in the box.
 

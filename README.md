@@ -106,7 +106,7 @@ tested, apart from the rule about quitting.
 - **Stopping.** While the game is paused, shows the instructions or asks about quitting, the day and
   the attendant stay just as they are. That the key which stops it changes nothing else is only tested,
   and so is that the clock and the ropes stop in a window that's too small.
-- **Quitting.** From the ride's opening until it closes, in a window that's large enough, the game quits
+- **Quitting.** From the ride's opening until it closes, in a window of any size, the game quits
   only at a `y` to the question, which only a `q` brings up, and no key starts a new day. That leaves out
   Ctrl-C and signals, which always end it. Reading the keys, and that `y` does quit, are only tested.
 - **Spills.** In any minute in which someone spills, the advice is the warning of a jam if the visitor on
@@ -131,7 +131,7 @@ the riders' points, the stars, the choice of level, the rest of the advice, or t
   of 80 by 24, and the report leaves no scraps of words round it.
 - On one day at each level, the announcement and the mark are read from the screen in every minute.
 - Every printable key is tried in the middle of a day: running, paused, at the instructions and at the
-  question about quitting.
+  question about quitting, in a full window and in three that are too small.
 - Examples cover the stars, on both sides of each threshold, a tie for the worst case, the timetable, the
   mishaps, going up a level, the keys, the speed of the clock and the rest of the screen. No colors are
   checked but the visitors', and the red of the advice about spills and the crew.

@@ -1,6 +1,6 @@
 // What the screen shows, and what each key does.
 import extra/term_ui as ui
-import extra/tui { Frame, Key, Style }
+import extra/tui { Frame, Key, Run, Style }
 import ./app { App }
 import ./briefing
 import ./dashboard
@@ -13,6 +13,7 @@ const frame_time = 90ms
 const fast_frame_time = 25ms
 const screen_width = 80
 const screen_height = 24
+const quit_question = "Quit in the middle of the day?   y quit   n carry on"
 const bold = Style { bold: true }
 const faint = Style { dim: true }
 
@@ -67,7 +68,7 @@ pub fn show(edit game: App) {
   }
 
   ui.with_size((columns, rows) => {
-    if not has_room(columns, rows) { return ask_for_room() }
+    if not has_room(columns, rows) { return ask_for_room(edit game) }
     ui.canvas((edit frame) => {
       frame.put_frame((columns - screen_width) / 2, (rows - screen_height) / 2, scene(game))
     })
@@ -91,9 +92,30 @@ fn has_room(columns: Size, rows: Size) -> Bool {
 }
 
 // The clock stops too, since the player can't see the pen.
-fn ask_for_room() {
-  ui.text("Make the window at least {screen_width} by {screen_height} to play, or press q to quit.")
-  if is_typed('q') { ui.quit() }
+fn ask_for_room(edit game: App) {
+  request = "Make the window at least {screen_width} by {screen_height} to play"
+  if game.is_asking_to_quit {
+    show_from_top([Run { text: quit_question, style: bold }, Run { text: "{request}." }])
+    return ask_about_quitting(edit game)
+  }
+
+  ui.text("{request}, or press q to quit.")
+  if is_typed('q') {
+    if game.mode is :opening or game.today.is_closed() {
+      ui.quit()
+    } else {
+      game.is_asking_to_quit = true
+    }
+  }
+}
+
+// Shows as much of each paragraph as fits before any of the next. With a `ui.text` for each, they
+// would share the rows, and all be cut short.
+fn show_from_top(paragraphs: [Run]) {
+  ui.canvas((edit frame) => {
+    lines = paragraphs.flat_map(paragraph => tui.wrap([paragraph], frame.columns))
+    for row, line in lines { frame.put_row(0, row, line) }
+  })
 }
 
 fn ask_about_quitting(edit game: App) {
@@ -192,10 +214,7 @@ fn scene(game: App) -> Frame {
 
 // When this is the only sign that the clock has stopped, it isn't faint.
 fn line_of_keys(game: App) -> (Text, Style) {
-  if game.is_asking_to_quit {
-    return ("Quit in the middle of the day?   y quit   n carry on", bold)
-  }
-
+  if game.is_asking_to_quit { return (quit_question, bold) }
   if game.mode is :paused {
     return ("Paused.   space carry on   ? instructions   q quit", bold)
   }

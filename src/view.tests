@@ -475,6 +475,23 @@ test "in a window that's too small, q asks, and the question stays up at any siz
   expect player.session.has_quit()
 }
 
+test "a tiny window shows as much of the question as fits, ahead of the request for room" {
+  (columns, rows, shown) = each(
+    (0, 0, ""),
+    (1, 1, "Q"),
+    (10, 3, "Quit in|the middle|of the"),
+    (30, 2, "Quit in the middle of the day?|y quit   n carry on"),
+    (30, 3, "Quit in the middle of the day?|y quit   n carry on|Make the window at least 80 by"),
+    (52, 1, "Quit in the middle of the day?   y quit   n carry on"),
+  )
+  var player = Player.at_minute(20)
+  player.resize(columns, rows)
+  player.press("q")
+  expect player.screen().lines().join("|") == shown and not player.session.has_quit()
+  player.press("y")
+  expect player.session.has_quit()
+}
+
 test "in a window that's too small, q quits at once before the ride opens and after closing" {
   var player = if each(true, false) { Player.at_opening() } else { Player.at_minute(closing_time) }
   player.resize(79, 24)
