@@ -1107,3 +1107,19 @@ test "a free ┊ is no help unless it's in front of a *" {
   player.expect_advice_during(54, 59, none_left)
   expect player.screen().count("┊") == 5
 }
+
+test "the advice says how many will be shut out at closing time" {
+  (hooked, shut_out, count) = each((6, "7 visitors", 7), (4, "1 visitor", 1))
+  var player = Player.hooking_first(hooked)
+  player.expect_advice_during(593, 598, " Closing time will shut out {shut_out}.")
+  expect dashboard.advice(player.game).1 == Style { color: :yellow }
+  if hooked == 6 {
+    player.expect_advice_during(
+      599,
+      599,
+      " Those marked ! are standing still, which sours their mood.",
+    )
+  }
+
+  player.expect_report(["Still in line at closing {count}"])
+}
