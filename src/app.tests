@@ -62,7 +62,7 @@ fn SideBySide.compare(self) {
   check_crew_advice(@game, @park)
   if advice.contains("marked *") { check_hooking(advice, @park, starred) }
   if advice.starts_with("The cars") { check_unhooking(advice, @park) }
-  if advice == "All is well." { expect not @park.is_unhooking_due() }
+  if advice == "All is well." or advice.starts_with("Closing") { check_last_advice(advice, @park) }
 }
 
 // Returns the number that follows a label at the start of a line.
@@ -153,7 +153,9 @@ table color_of(mood: Str) -> Color {
 fn check_advice(advice: Str, drawing: Str) {
   for mark in ["!", "*", "#"] {
     if advice.contains("marked {mark}") { expect drawing.contains(mark) }
-    if advice == "All is well." { expect not drawing.contains(mark) }
+    if advice == "All is well." or advice.starts_with("Closing") {
+      expect not drawing.contains(mark)
+    }
   }
 }
 
@@ -203,6 +205,16 @@ fn check_unhooking(advice: Str, take park: Park) {
   }
 
   expect park.starred().is_empty() and park.ropes_by_the_mark() == by_the_mark
+}
+
+// With nothing else to say, all is well just when everyone in line is on course to ride.
+fn check_last_advice(advice: Str, park: Park) {
+  expect not park.is_unhooking_due()
+  expect advice == match park.left_alone().waiting.size {
+    0 => "All is well."
+    1 => "Closing time will shut out 1 visitor."
+    count => "Closing time will shut out {count} visitors."
+  }
 }
 
 fn check_report(text: Str, park: Park) {
@@ -302,6 +314,33 @@ test "the game agrees with a plain park all day" (seed: Seed, level: Level, pace
 test "they agree when the ropes are put back now and then too" (seed: Seed, level: Level) {
   set_time_limit(120s)
   _ = play_at_random(seed, level, Pace.frantic.minutes, uses_o: true)
+}
+
+// A minute in the last hour and a half, when a newcomer may be too late to ride.
+type LateMinute = Int where 510 <= it < 600
+
+test "they agree about who's too late to ride" (
+  comers: [LateMinute; 8],
+  is_hooked: [Bool; 6],
+  is_train_held: Bool,
+) {
+  set_time_limit(120s)
+  var schedule = Timetable { strollers: Set.of(comers.map(minute => Int(minute))).keys() }
+  if is_train_held {
+    schedule.mishaps.push(mishap.Mishap { kind: :held_train, starts: 592 })
+  }
+
+  var both = SideBySide.new(App.with_timetable(1, schedule))
+  if is_train_held { both.park.holds.push(592) }
+  for number, hook in is_hooked {
+    if hook {
+      both.toggle_rope(Post { column: PostColumn(2 * number + 1), row: 1 }, :up)
+    }
+  }
+
+  for _ in 0..510 * 4 { both.game.pass_frame() }
+  for _ in 0..510 { both.park.pass_minute() }
+  while not both.game.today.is_closed() { both.pass_minute() }
 }
 
 test "they agree when the ropes are put back in every minute of a cleanup" {

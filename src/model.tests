@@ -220,14 +220,20 @@ pub fn Park.is_unhooking_due(self) -> Bool {
     and dotted().any(rope => @ropes.has(rope) and not @ropes_by_the_mark().has(rope))
 }
 
-// Those who'd stand five minutes or more if no rope changed, nobody else came and the only mishaps
-// were those that have been announced.
-pub fn Park.starred(self) -> List<Int> {
+// The park once the line is gone or the ride has closed, if no rope changed, nobody else came and
+// the only mishaps were those that have been announced.
+pub fn Park.left_alone(self) -> Park {
   routes = @routes()
   holds = @holds.filter(time => time <= @minute + 30)
   cleanups = @cleanups.filter(((starts, _)) => starts <= @minute + 30)
   var future = Park { ..self, due: [], holds, cleanups }
   while future.minute < 600 and not future.waiting.is_empty() { future.pass_minute_on(routes) }
+  future
+}
+
+// Those who'd stand five minutes or more in that park.
+pub fn Park.starred(self) -> List<Int> {
+  future = @left_alone()
   stood = Map.of(future.riders + future.waiting, guest => (guest.number, guest.stood))
   @waiting.filter(guest => stood[guest.number] - guest.stood >= 5).map(guest => guest.number)
 }
