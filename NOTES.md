@@ -26,6 +26,7 @@
     in that minute.
 15. The advice never asks for a switchback that can't be added, or to unhook the one beside a marked
     square.
+16. When the advice says that all is well, everyone in line is on course to ride.
 
 ## Other rules
 - The ride is open from 10 am to 8 pm. The last train leaves at closing time, with whoever is on it.
@@ -63,6 +64,8 @@
 - The advice to unhook comes when some `┊` is hooked, the last train left at least half empty, and
   everyone in the pen fits on the next. While a square is marked `▼▼▼`, the `┊` on its side doesn't
   count, and the advice ends "except by the ▼▼▼." whether or not that one is hooked.
+- When there's no other advice, and some in line wouldn't board by closing time, the advice says in
+  yellow how many will be shut out. That's reckoned as `*` is.
 - While a refusal is shown, those who'd have been sealed in are lit in red, wherever they walk.
 - The five stars take 35, 55, 70, 82 and 92 percent of a perfect score, which is 3 for each who came.
 - The attendant ducks under ropes and is in nobody's way. There's no limit on ropes, and the fence

@@ -33,6 +33,14 @@ pub type Notice = fence | refused(Refusal)
 // What's shown beside a visitor's face.
 pub type Mark = standing | will_stand | overtaken | plain
 
+// What will happen to those in line, unless the ropes change.
+pub data Forecast {
+  // Those who have a long stand ahead of them.
+  will_stand: List<Ticket>,
+  // How many won't have boarded by closing time.
+  shut_out: Size,
+}
+
 pub type App {
   pub readonly seed: Seed,
   pub readonly level: Level,
@@ -49,11 +57,10 @@ pub type App {
   notice_ends: Size = 0,
   // The minute at which the advice stops blaming a spill on the line walking back.
   pub readonly walk_back_ends: Size = 0,
-  // Those who have a long stand ahead of them, unless the ropes change.
-  pub readonly will_stand: List<Ticket>,
+  pub readonly forecast: Forecast,
 }
   // The forecast is never out of date.
-  claim @will_stand == forecast(@today)
+  claim @forecast == forecast_for(@today)
   // Only the ropes and the clock change the day.
   claim every method except [toggle_rope, put_ropes_back, pass_frame] {
     identical(@today, old @today)
@@ -71,7 +78,7 @@ pub fn App.with_timetable(seed: Seed, take schedule: Timetable, level: Level = 1
   claim result.walk_back_ends == 0
 
   today = Day.new(schedule)
-  App { seed, level, will_stand: forecast(today), today }
+  App { seed, level, forecast: forecast_for(today), today }
 }
 
 pub fn App.next_level(self) -> Level { level_after(@level, score.stars(@today)) }
@@ -101,7 +108,7 @@ pub fn App.toggle_rope(edit self, direction: Direction) {
   rope = @attendant.rope(direction) else return @show(:fence)
   @today.toggle(rope) catch refusal { return @show(:refused(refusal)) }
   @notice = none
-  @will_stand = forecast(@today)
+  @forecast = forecast_for(@today)
 }
 
 pub fn App.put_ropes_back(edit self) {
@@ -119,7 +126,7 @@ pub fn App.put_ropes_back(edit self) {
 
   @today.put_ropes_back() catch refusal { return @show(:refused(refusal)) }
   @notice = none
-  @will_stand = forecast(@today)
+  @forecast = forecast_for(@today)
 }
 
 pub fn App.pass_frame(edit self) {
@@ -155,12 +162,12 @@ pub fn App.pass_frame(edit self) {
       @walk_back_ends = @today.minute + walk_back_minutes
     }
 
-    @will_stand = forecast(@today)
+    @forecast = forecast_for(@today)
   }
 }
 
 pub fn App.mark(self, who: Visitor) -> Mark {
-  mark_for(who.is_standing, @will_stand.has(who.ticket), not who.overtaken_by.is_empty())
+  mark_for(who.is_standing, @forecast.will_stand.has(who.ticket), not who.overtaken_by.is_empty())
 }
 
 table mark_for(is_standing: Bool, will_stand: Bool, was_overtaken: Bool) -> Mark {
@@ -175,6 +182,9 @@ fn App.show(edit self, take notice: Notice) {
   @notice_ends = @frame + notice_frames
 }
 
-fn forecast(today: Day) -> List<Ticket> {
-  today.waits_ahead().filter_map((ticket, wait) => if wait >= long_wait { ticket } else { none })
+fn forecast_for(today: Day) -> Forecast {
+  outlook = today.look_ahead()
+  will_stand =
+    outlook.waits.filter_map((ticket, wait) => if wait >= long_wait { ticket } else { none })
+  Forecast { will_stand, shut_out: outlook.shut_out }
 }

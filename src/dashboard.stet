@@ -124,6 +124,8 @@ pub fn advice(game: App) -> (Text, Style) {
     }
   }
 
+  claim if result.0 == "All is well." { game.forecast.shut_out == 0 }
+
   if game.notice is some(notice) { return (describe(notice), Style { color: :red, bold: true }) }
   today = game.today
   marks = today.line.visitors.map(each => game.mark(each))
@@ -143,6 +145,11 @@ pub fn advice(game: App) -> (Text, Style) {
     ("Those marked ! are standing still, which sours their mood.", warning)
   } else if is_running_light(today) and today.line.pen.has_switchback_hooked(away_from: marked) {
     (if marked.is_empty() { unhook_advice } else { careful_unhook_advice }, warning)
+  } else if game.forecast.shut_out > 0 {
+    (
+      "Closing time will shut out {game.forecast.shut_out.with_noun("visitor", "visitors")}.",
+      warning,
+    )
   } else {
     ("All is well.", Style { dim: true })
   }

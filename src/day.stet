@@ -17,6 +17,13 @@ pub const minutes_between_trains = 16
 // The moods of the riders on a train, from the front.
 pub type Train = List<Mood>
 
+pub data Outlook {
+  // How many more minutes each visitor will stand. Those who won't stand at all are left out.
+  waits: Map<Ticket, Int>,
+  // How many won't have boarded by closing time.
+  shut_out: Size,
+}
+
 pub type Day {
   pub readonly timetable: Timetable,
   pub readonly minute: Size = 0,
@@ -91,9 +98,9 @@ pub fn Day.pass_minute(edit self) {
   @let_crew_work()
 }
 
-// Returns how many more minutes each visitor will stand if the ropes stay as they are, nobody
-// else comes and no other mishap is announced. Those who won't stand at all are left out.
-pub fn Day.waits_ahead(self) -> Map<Ticket, Int> {
+// Returns what's in store for those in line if the ropes stay as they are, nobody else comes and no
+// other mishap is announced.
+pub fn Day.look_ahead(self) -> Outlook {
   known = Timetable { mishaps: @timetable.announced(@minute) }
   var future = Day { ..self, timetable: known }, waits = Map<Ticket, Int>()
   while not future.line.visitors.is_empty() and not future.is_closed() {
@@ -103,7 +110,7 @@ pub fn Day.waits_ahead(self) -> Map<Ticket, Int> {
     }
   }
 
-  waits
+  Outlook { waits, shut_out: future.line.visitors.size }
 }
 
 fn Day.board(edit self) {

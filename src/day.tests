@@ -71,10 +71,10 @@ test "at closing time the last train leaves, and nothing more happens" {
 test "the forecast says who will stand and for how long, and a switchback clears it" {
   var day = day_with_bus(4, 8)
   day.run_until(12)
-  expect day.waits_ahead() == Map.of_pairs([(Ticket(6), 10), (7, 10)])
+  expect day.look_ahead().waits == Map.of_pairs([(Ticket(6), 10), (7, 10)])
   day.run_until(13)
   day.toggle_switchback(1)
-  expect day.waits_ahead().is_empty()
+  expect day.look_ahead().waits.is_empty()
 }
 
 test "a held train keeps its riders, goes on filling and leaves in place of the next" {
@@ -92,7 +92,19 @@ test "the forecast allows for a held train only once it's announced" {
   held = Mishap { kind: :held_train, starts: 48 }
   var day = Day.new(Timetable { buses: [Bus { arrives: 4, passengers: 13 }], mishaps: [held] })
   day.run_until(17)
-  unwarned = day.waits_ahead()[12]
+  unwarned = day.look_ahead().waits[12]
   day.run_until(18)
-  expect day.waits_ahead()[12] == unwarned + 16
+  expect day.look_ahead().waits[12] == unwarned + 16
+}
+
+test "the forecast of who's shut out allows for a held train only once it's announced" {
+  held = Mishap { kind: :held_train, starts: 592 }
+  var day = Day.new(Timetable { buses: [Bus { arrives: 535, passengers: 24 }], mishaps: [held] })
+  for number in 0..2 { day.toggle_switchback(number) }
+  day.run_until(561)
+  expect day.look_ahead().shut_out == 6
+  day.run_until(562)
+  expect day.look_ahead().shut_out == 12
+  day.run_until(closing_time)
+  expect day.line.visitors.size == 12
 }
