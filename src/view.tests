@@ -1123,3 +1123,22 @@ test "the advice says how many will be shut out at closing time" {
 
   player.expect_report(["Still in line at closing {count}"])
 }
+
+// Lets real time pass, at whatever speed the clock is running.
+fn Player.wait_for(edit self, time: Duration) {
+  for _ in 0..time.ms() / 10 {
+    @session.advance(10ms)
+    _ = @screen()
+  }
+}
+
+test "the notice about the fence lasts as long on the fast clock as on the slow" {
+  var player = Player.at_minute(0)
+  player.press("{each("f", "")}{up}a")
+  player.wait_for(1s)
+  player.press(each("", "f"))
+  player.wait_for(1500ms)
+  expect player.screen().lines()[advice_row] == " The fence doesn't unhook."
+  player.wait_for(500ms)
+  expect not player.screen().contains("fence")
+}
