@@ -137,6 +137,9 @@ pub fn App.pass_frame(edit self) {
     identical(@today, old @today)
   }
 
+  // However fast the frames come, they take no time off a notice.
+  claim @notice == old @notice
+
   // Just a spill behind someone who isn't standing starts the count, of that minute and seven more.
   claim {
     is_walked_over = any each in @today.line.visitors {

@@ -1142,3 +1142,42 @@ test "the notice about the fence lasts as long on the fast clock as on the slow"
   player.wait_for(500ms)
   expect not player.screen().contains("fence")
 }
+
+test "a refusal and its red light last about 2.7 seconds, whenever f is pressed" (
+  presses_f: [Bool; 28],
+  delay: u8,
+  is_repeated: Bool,
+) {
+  set_time_limit(120s)
+  var player = Player.new(1)
+  player.press("w{right}{right}w{right}{right}w{right}")  // The one visitor now has a long walk.
+  player.skip_to(5)
+  if is_repeated { player.press("w") }
+  player.wait_for(Duration.from_ms(delay))
+  player.press("w")
+  for tenths, is_pressed in presses_f {
+    if tenths <= 26 {
+      expect player.screen().lines()[advice_row] == " Refused: that would seal in 1 visitor."
+      expect ui.highlighted_text(player.frame()).contains(":)")
+    }
+
+    if is_pressed { player.press("f") }
+    player.wait_for(100ms)
+  }
+
+  expect not player.screen().contains("Refused") and ui.highlighted_text(player.frame()) == "@"
+}
+
+test "a notice waits while the clock is stopped" {
+  var player = Player.at_minute(0)
+  player.press("{each("f", "")}{up}a")
+  player.wait_for(1s)
+  stop = each(" ", "?", "q", "a small window")
+  if stop.size == 1 { player.press(stop) } else { player.resize(79, 24) }
+  player.wait_for(3s)
+  if stop.size == 1 { player.press(" ") } else { player.resize(80, 24) }
+  player.wait_for(1500ms)
+  expect player.screen().contains("The fence doesn't unhook.")
+  player.wait_for(500ms)
+  expect not player.screen().contains("fence")
+}
