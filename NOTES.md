@@ -66,6 +66,8 @@
   count, and the advice ends "except by the ▼▼▼." whether or not that one is hooked.
 - When there's no other advice, and some in line wouldn't board by closing time, the advice says in
   yellow how many will be shut out. That's reckoned as `*` is.
+- A refusal or the notice about the fence lasts about 2.7 seconds of running clock at either speed, even
+  if `f` is pressed meanwhile. A rope change that's allowed clears it sooner.
 - While a refusal is shown, those who'd have been sealed in are lit in red, wherever they walk.
 - The five stars take 35, 55, 70, 82 and 92 percent of a perfect score, which is 3 for each who came.
 - The attendant ducks under ropes and is in nobody's way. There's no limit on ropes, and the fence

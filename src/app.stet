@@ -16,7 +16,7 @@ pub type Seed = Int where 0 <= it < seed_count
 
 // A park minute has several frames, so that the train can move smoothly.
 pub const frames_per_minute = 4
-const notice_frames = 30
+const notice_time = 2700ms
 const walk_back_minutes = 8
 
 // A shorter wait than this isn't worth a switchback, which adds ten steps.
@@ -54,7 +54,8 @@ pub type App {
   // Frames since the day began.
   pub readonly frame: Size = 0,
   pub readonly notice: Notice? = none,
-  notice_ends: Size = 0,
+  // How long the clock has run since the notice came up.
+  pub readonly notice_age: Duration = 0s,
   // The minute at which the advice stops blaming a spill on the line walking back.
   pub readonly walk_back_ends: Size = 0,
   pub readonly forecast: Forecast,
@@ -157,7 +158,6 @@ pub fn App.pass_frame(edit self) {
   }
 
   @frame += 1
-  if @frame >= @notice_ends { @notice = none }
   if @frame % frames_per_minute == 0 {
     earlier_spills = @today.spills
     @today.pass_minute()
@@ -167,6 +167,13 @@ pub fn App.pass_frame(edit self) {
 
     @forecast = forecast_for(@today)
   }
+}
+
+// A notice is there to be read, so it's timed in the player's seconds and not in the park's
+// minutes.
+pub fn App.age_notice(edit self, time: Duration) {
+  @notice_age += time
+  if @notice_age >= notice_time { @notice = none }
 }
 
 pub fn App.mark(self, who: Visitor) -> Mark {
@@ -182,7 +189,7 @@ table mark_for(is_standing: Bool, will_stand: Bool, was_overtaken: Bool) -> Mark
 
 fn App.show(edit self, take notice: Notice) {
   @notice = notice
-  @notice_ends = @frame + notice_frames
+  @notice_age = 0s
 }
 
 fn forecast_for(today: Day) -> Forecast {

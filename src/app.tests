@@ -275,6 +275,7 @@ fn SideBySide.check_notice(edit self, refused: List<Guest>?) {
 
 fn SideBySide.pass_minute(edit self) {
   for _ in 0..4 { @game.pass_frame() }
+  @game.age_notice(360ms)  // A minute on the slow clock.
   @park.pass_minute()
   @compare()
 }

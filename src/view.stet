@@ -11,6 +11,7 @@ import ./scenery
 
 const frame_time = 90ms
 const fast_frame_time = 25ms
+const notice_tick = 90ms
 const screen_width = 80
 const screen_height = 24
 const quit_question = "Quit in the middle of the day?   y quit   n carry on"
@@ -45,6 +46,7 @@ pub fn show(edit game: App) {
       and game.attendant == old game.attendant
       and game.frame == old game.frame
       and game.notice == old game.notice
+      and game.notice_age == old game.notice_age
       and game.walk_back_ends == old game.walk_back_ends
       and game.is_fast == old game.is_fast
   }
@@ -157,6 +159,7 @@ fn play(edit game: App) {
   if is_typed('o') { game.put_ropes_back() }
   period = if game.is_fast { fast_frame_time } else { frame_time }
   if ui.every("frame", period) { game.pass_frame() }
+  if game.notice is not none and ui.every("notice", notice_tick) { game.age_notice(notice_tick) }
   if ui.is_pressed(:char(' ')) { game.mode = :paused }
   if ui.is_pressed(:char('?')) { game.mode = :instructions }
   if is_typed('f') { game.is_fast = not game.is_fast }

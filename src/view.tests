@@ -155,7 +155,11 @@ test "a player who hooks a rope as advised isn't told at once to unhook it" {
 }
 
 fn Player.skip_to(edit self, minute: Int) {
-  while @game.today.minute < minute { @game.pass_frame() }
+  while @game.today.minute < minute {
+    @game.pass_frame()
+    if @game.notice is not none { @game.age_notice(frame_time) }
+  }
+
   _ = @screen()
 }
 
