@@ -26,6 +26,18 @@ test "Ctrl-C ends the game without asking, and isn't a success" {
   expect main() == 130
 }
 
+test "in a window that has shrunk, q and then y quits, and Ctrl-C doesn't ask" {
+  run_as_written()
+  (keys, status) = each(("qqy", 0), ("\x03", 130), ("q\x03", 130))
+  Stdin.after(1s, " ")
+  Terminal.after(2s, 79, 24)
+  Signals.after(2s, :winch)
+  Stdin.after(3s, keys)
+
+  // The request for room is sent a word at a time, and no other screen has this word.
+  expect main() == status and Stdout.out.contains("window")
+}
+
 test "the terminal is put back after SIGTERM" {
   run_as_written()  // If the signal were lost, the program would rightly keep running.
   Signals.after(1s, :term)
