@@ -124,12 +124,14 @@ pub fn advice(game: App) -> (Text, Style) {
     }
   }
 
+  // All is well only if everyone in line is on course to ride.
   claim if result.0 == "All is well." { game.forecast.shut_out == 0 }
 
   if game.notice is some(notice) { return (describe(notice), Style { color: :red, bold: true }) }
   today = game.today
   marks = today.line.visitors.map(each => game.mark(each))
   marked = today.timetable.marked_squares(today.minute)
+  prove if marked.first() is some(square) { is_marked(today, square) }
   warning = Style { color: :yellow }
   if today.line.is_jammed() {
     ("The entrance is jammed! Whoever comes now spills onto the midway.", Style { color: :red })
@@ -146,10 +148,8 @@ pub fn advice(game: App) -> (Text, Style) {
   } else if is_running_light(today) and today.line.pen.has_switchback_hooked(away_from: marked) {
     (if marked.is_empty() { unhook_advice } else { careful_unhook_advice }, warning)
   } else if game.forecast.shut_out > 0 {
-    (
-      "Closing time will shut out {game.forecast.shut_out.with_noun("visitor", "visitors")}.",
-      warning,
-    )
+    shut_out = game.forecast.shut_out.with_noun("visitor", "visitors")
+    ("Closing time will shut out {shut_out}.", warning)
   } else {
     ("All is well.", Style { dim: true })
   }
