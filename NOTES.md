@@ -1,9 +1,9 @@
 # Notes
 
 ## Open questions about the spec
-- Should `o` do anything while the crew has a square closed? The opening ropes leave no way round any
-  square that's mopped, so putting them back would break rules 1 and 10. For now `o` is refused then,
-  and moves no rope. It could instead put back all but the way round, but would have to choose that way.
+- Should the advice about `*` name the visitor whom a switchback would help? It says to hook a rope "in
+  front of the first of them" even when that one has passed the last free `┊`, so long as a later `*`
+  hasn't. That happens at 10:53 on day 42, with just the last `┊` hooked since opening.
 
 ## Rules that must always hold
 1. Nobody is ever sealed in. A rope change that would do it, or that would rope off the entrance even
@@ -74,7 +74,8 @@
   can't be unhooked.
 - `o` or `O`, from any post, puts all the ropes back as they were at opening. It's one rope change, which
   doesn't ask, and takes no time and no points. It clears a refusal or the notice about the fence, even
-  if no rope has to move. While a square is closed, it's refused like any other that would seal people in.
+  if no rope has to move. While a square is closed, it's refused like any other that would seal people in,
+  and moves no rope.
 - Nobody runs and no rope changes during a pause, under the instructions or the question about
   quitting, or after closing. The clock also stops while the window is too small.
 - A pause covers nothing, and only the line of keys changes. Space or Enter carries on.

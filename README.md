@@ -101,8 +101,8 @@ tested, apart from the rule about quitting.
   and the worst case is a rider who saw the most later arrivals board first. Cutting ahead of someone
   who's still in line at closing isn't counted.
 - **The clock.** Just one minute passes every few frames until closing time.
-  Nothing but the clock and the ropes changes a day, and the forecast behind `*` is never out of date.
-  What that forecast says is only tested.
+  Nothing but the clock and the ropes changes a day, and the forecast behind `*` and the warning of closing
+  time is never out of date. What that forecast says is only tested.
 - **Stopping.** While the game is paused, shows the instructions or asks about quitting, the day and
   the attendant stay just as they are. That the key which stops it changes nothing else is only tested,
   and so is that the clock and the ropes stop in a window that's too small.
@@ -113,9 +113,15 @@ tested, apart from the rule about quitting.
   the entrance is standing, and otherwise the line about walking back. That line lasts for seven more
   minutes, behind any jam, and shows at no other time. All this leaves out the times when there's a
   refusal or the notice about the fence. That those show and then go away is only tested.
+- **Advice.** It says to hook a rope only if some unhooked `┊` could be hooked without a refusal, and would
+  lengthen the way for someone who's shown with `*`. It says that no switchback is left only if there's no
+  such `┊`. It says that the cars are leaving half empty only if a `┊` is hooked that's beside no marked
+  square, and then ends "except by the ▼▼▼." just when a square is marked. It says that all is well only
+  if the forecast has nobody shut out. That each of these does come when it's due is only tested.
 
 src/minute.stet and src/turn.stet say exactly what a minute does. The proofs don't cover the report,
-the riders' points, the stars, the choice of level, the rest of the advice, or the speed of the clock.
+the riders' points, the stars, the choice of level, the rest of the advice, how long a notice lasts, or
+the speed of the clock.
 
 ## What's only tested
 - Whole days of random rope changes are played at every level beside a plain model, src/model.tests.
@@ -125,8 +131,10 @@ the riders' points, the stars, the choice of level, the rest of the advice, or t
   the proved rules of a day again too. Some of those days use `o` as well.
 - After `o`, the day equals one whose ropes were put back by hand, on random days at every level. On
   four sample days, so does the screen in every minute until closing.
-- On those days, the advice names only marks that are on the screen, and unhooking when it says to
-  gives nobody a long stand.
+- On those days, the advice names only marks that are on the screen, and unhooking as it says to gives
+  nobody a long stand and leaves the ropes beside a marked square alone. The model also checks whether a
+  switchback is left, and how many will be shut out, there and on days with random latecomers.
+- A refusal and its red light last from 2.6 to 2.8 seconds, with `f` pressed at random times.
 - On other random days, the header, the announcements, the advice and the report fit whole in a window
   of 80 by 24, and the report leaves no scraps of words round it.
 - On one day at each level, the announcement and the mark are read from the screen in every minute.
@@ -134,7 +142,8 @@ the riders' points, the stars, the choice of level, the rest of the advice, or t
   question about quitting, in a full window and in three that are too small.
 - Examples cover the stars, on both sides of each threshold, a tie for the worst case, the timetable, the
   mishaps, going up a level, the keys, the speed of the clock and the rest of the screen. No colors are
-  checked but the visitors', and the red of the advice about spills and the crew.
+  checked but the visitors', the red of the advice about spills and the crew, and the yellow of the
+  advice about closing time and that no switchback is left.
 - That it takes skill: on sample days at level 1, no fixed number of switchbacks earns more than two
   stars, and following the advice above earns five, for a player who takes no time to run between posts.
 

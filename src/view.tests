@@ -1110,6 +1110,7 @@ test "a free ┊ is no help unless it's in front of a *" {
   player.expect_advice_during(38, 53, starred)
   player.expect_advice_during(54, 59, none_left)
   expect player.screen().count("┊") == 5
+  expect dashboard.advice(player.game).1 == Style { color: :yellow }
 }
 
 test "the advice says how many will be shut out at closing time" {
