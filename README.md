@@ -7,7 +7,7 @@ you run between its posts, rehooking ropes to keep everyone walking and nobody c
     tmp/main --day 42     # the same buses each time
     tmp/main --level 3    # start at a harder level, from 1 to 5
 
-It needs a window of at least 80 by 24. A day takes under four minutes.
+It needs a window of at least 80 by 24. The ride is open from 10 am to 8 pm, which takes under four minutes.
 
 ```
  ╭─┬─┬─┬─┬──╮ ╭───────────────────────────────────────────╯ ↑ │
@@ -26,7 +26,7 @@ It needs a window of at least 80 by 24. A day takes under four minutes.
 | `f` | Speed the clock up, or slow it down again |
 | space | Pause, with the pen in sight, or carry on |
 | `?` | Stop the clock, and show the instructions. The right and left arrows turn their pages |
-| `n`, `r` | After closing, play the next day or this one again. After three stars, `n` goes up a level |
+| `n`, `r` | After closing, play the next day or this one again. After three stars or more, `n` goes up a level, to 5 at most |
 | `q` | Quit. In the middle of a day it asks first, and `y` confirms |
 
 A train of six seats leaves every 16 minutes of park time, but a bus lets off a visitor every minute.
@@ -35,7 +35,8 @@ crowd comes, hook one in front of the first visitor who's marked `*`, and again 
 Unhook them as they empty, or you'll have none for the next bus. Unhook one too soon, and those behind
 will cut in. Every other rope inside the fence can be changed too.
 
-The advice under the pen says to hook a rope only when that would give a `*` a longer walk. It weighs
+The advice under the pen says to hook a rope only when that would give a `*` a longer walk. It always says
+"in front of the first of them", but the `*` whom a switchback would help may not be the first. It weighs
 only the six `┊`, one at a time. So when it says that no switchback is left, other ropes, or several
 changes together, may still help.
 
