@@ -1,4 +1,4 @@
-import ./timetable { Bus, Timetable }
+import ./fixtures { game_with_bus, run_game_until }
 
 test clock {
   0   => "10:00 am"
@@ -8,18 +8,10 @@ test clock {
   600 => "8:00 pm"
 }
 
-fn game_with_bus(passengers: Int) -> App {
-  App.with_timetable(1, Timetable { buses: [Bus { arrives: 4, passengers }] })
-}
-
-fn App.run_until(edit self, minute: Int) {
-  while @today.minute < minute { @pass_frame() }
-}
-
 test "the tallies follow the day" {
   var game = game_with_bus(40)
   expect tallies(game.today).text().contains("Next bus of  40\nin 4 min")
-  game.run_until(100)
+  run_game_until(edit game, 100)
   expect tallies(game.today)
     .text()
     .starts_with(
@@ -30,9 +22,9 @@ test "the tallies follow the day" {
 test "a crowd that's left alone brings a warning, and then a jam" {
   var game = game_with_bus(40)
   expect advice(game).0 == "All is well."
-  game.run_until(12)
+  run_game_until(edit game, 12)
   expect advice(game).0.contains("will have to stand")
-  game.run_until(30)
+  run_game_until(edit game, 30)
   expect advice(game).0.contains("jammed")
 }
 
@@ -40,9 +32,9 @@ test "a switchback that isn't needed is pointed out, and so is cutting" {
   var game = game_with_bus(6)
   for _ in 0..8 { game.run(:right) }
   game.toggle_rope(:up)
-  game.run_until(16)
+  run_game_until(edit game, 16)
   expect advice(game).0.contains("half empty")
   game.toggle_rope(:up)
-  game.run_until(17)
+  run_game_until(edit game, 17)
   expect advice(game).0.contains("overtaken")
 }

@@ -1,38 +1,27 @@
+import ./fixtures { one_bus, run_day_until, switchback }
 import ./mishap { Mishap }
 import ./timetable { Bus }
 
-fn day_with_bus(arrives: Int, passengers: Int) -> Day {
-  Day.new(Timetable { buses: [Bus { arrives, passengers }] })
-}
-
-fn Day.run_until(edit self, minute: Int) {
-  while @minute < minute { @pass_minute() }
-}
-
-fn Day.toggle_switchback(edit self, number: Int) {
-  @toggle(:right_of(pen.Square { column: 2 * number, row: 0 }))
-}
-
 test "trains leave on time, with six riders at most" {
-  var day = day_with_bus(4, 14)
-  day.run_until(80)
+  var day = Day.new(one_bus(14))
+  run_day_until(edit day, 80)
   expect day.departed.map(train => train.size) == [0, 6, 6, 2, 0]
   expect day.spills == 0 and day.boarding.grievances == 0
 }
 
 test "a crowd overflows the straight way, and fits the switchbacks" {
-  var straight = day_with_bus(4, 40), winding = day_with_bus(4, 40)
-  for number in 0..6 { winding.toggle_switchback(number) }
-  straight.run_until(closing_time)
-  winding.run_until(closing_time)
+  var straight = Day.new(one_bus(40)), winding = Day.new(one_bus(40))
+  for number in 0..6 { winding.toggle(switchback(number)) }
+  run_day_until(edit straight, closing_time)
+  run_day_until(edit winding, closing_time)
   expect (straight.boarding.order.size, straight.spills) == (24, 16)
   expect (winding.boarding.order.size, winding.spills) == (40, 0)
 }
 
 test "a switchback hooked behind the sixth visitor keeps the next six walking" {
-  var day = day_with_bus(4, 12)
-  day.run_until(11)
-  day.toggle_switchback(0)
+  var day = Day.new(one_bus(12))
+  run_day_until(edit day, 11)
+  day.toggle(switchback(0))
   while not day.line.visitors.is_empty() {
     day.pass_minute()
     expect day.line.visitors.all(visitor => visitor.minutes_stood == 0)
@@ -42,26 +31,26 @@ test "a switchback hooked behind the sixth visitor keeps the next six walking" {
 }
 
 test "unhooking a switchback that's in use lets those behind cut in" {
-  var day = day_with_bus(0, 12)
-  day.toggle_switchback(3)
-  day.run_until(15)
-  day.toggle_switchback(3)
-  day.run_until(closing_time)
+  var day = Day.new(one_bus(12, arrives: 0))
+  day.toggle(switchback(3))
+  run_day_until(edit day, 15)
+  day.toggle(switchback(3))
+  run_day_until(edit day, closing_time)
   expect day.boarding.order.size == 12 and day.boarding.grievances > 0
 }
 
 test "visitors who turn back through the entrance block it, so newcomers spill" {
-  var day = day_with_bus(0, 12)
-  day.toggle_switchback(0)
-  day.run_until(9)
-  day.toggle_switchback(0)
-  day.run_until(closing_time)
+  var day = Day.new(one_bus(12, arrives: 0))
+  day.toggle(switchback(0))
+  run_day_until(edit day, 9)
+  day.toggle(switchback(0))
+  run_day_until(edit day, closing_time)
   expect (day.boarding.order.size, day.spills) == (9, 3)
 }
 
 test "at closing time the last train leaves, and nothing more happens" {
-  var day = day_with_bus(closing_time - 15, 10)
-  day.run_until(closing_time)
+  var day = Day.new(one_bus(10, arrives: closing_time - 15))
+  run_day_until(edit day, closing_time)
   expect day.departed.sum(train => train.size) == 3 and day.line.visitors.size == 7
   closed = copy day
   day.pass_minute()
@@ -69,42 +58,42 @@ test "at closing time the last train leaves, and nothing more happens" {
 }
 
 test "the forecast says who will stand and for how long, and a switchback clears it" {
-  var day = day_with_bus(4, 8)
-  day.run_until(12)
+  var day = Day.new(one_bus(8))
+  run_day_until(edit day, 12)
   expect day.look_ahead().waits == Map.of_pairs([(Ticket(6), 10), (7, 10)])
-  day.run_until(13)
-  day.toggle_switchback(1)
+  run_day_until(edit day, 13)
+  day.toggle(switchback(1))
   expect day.look_ahead().waits.is_empty()
 }
 
 test "a held train keeps its riders, goes on filling and leaves in place of the next" {
   held = Mishap { kind: :held_train, starts: 32 }
   var day = Day.new(Timetable { strollers: [10, 11, 25], mishaps: [held] })
-  day.run_until(32)
+  run_day_until(edit day, 32)
   expect day.departed.size == 1 and day.loading.size == 2
-  day.run_until(47)
+  run_day_until(edit day, 47)
   expect day.departed.size == 1 and day.loading.size == 3
-  day.run_until(64)
+  run_day_until(edit day, 64)
   expect day.departed.map(train => train.size) == [0, 3, 0]
 }
 
 test "the forecast allows for a held train only once it's announced" {
   held = Mishap { kind: :held_train, starts: 48 }
   var day = Day.new(Timetable { buses: [Bus { arrives: 4, passengers: 13 }], mishaps: [held] })
-  day.run_until(17)
+  run_day_until(edit day, 17)
   unwarned = day.look_ahead().waits[12]
-  day.run_until(18)
+  run_day_until(edit day, 18)
   expect day.look_ahead().waits[12] == unwarned + 16
 }
 
 test "the forecast of who's shut out allows for a held train only once it's announced" {
   held = Mishap { kind: :held_train, starts: 592 }
   var day = Day.new(Timetable { buses: [Bus { arrives: 535, passengers: 24 }], mishaps: [held] })
-  for number in 0..2 { day.toggle_switchback(number) }
-  day.run_until(561)
+  for number in 0..2 { day.toggle(switchback(number)) }
+  run_day_until(edit day, 561)
   expect day.look_ahead().shut_out == 6
-  day.run_until(562)
+  run_day_until(edit day, 562)
   expect day.look_ahead().shut_out == 12
-  day.run_until(closing_time)
+  run_day_until(edit day, closing_time)
   expect day.line.visitors.size == 12
 }

@@ -1,8 +1,5 @@
+import ./fixtures { at, switchback }
 import ./pen { Column, Row }
-
-fn at(column: Column, row: Row) -> Square { Square { column, row } }
-
-const first_switchback = Rope.right_of(entrance)
 
 // The pen as it opens, with visitors on these squares in the order they arrived.
 fn line_with(squares: [Square]) -> Line {
@@ -19,7 +16,7 @@ fn Line.holder(self, ticket: Ticket) -> Visitor {
 
 test "a visitor walks all six switchbacks happily, and can then board" {
   var line = Line.new()
-  for switchback in 0..6 { line.toggle(:right_of(at(2 * switchback, 0))) }
+  for number in 0..6 { line.toggle(switchback(number)) }
   expect line.admit(0)
   for _ in 0..71 {
     expect line.take_from_gate() is none
@@ -66,10 +63,10 @@ test "a visitor whose step is blocked takes another that's as short" {
 
 test "a shortcut lets a later arrival overtake, which is resented once" {
   var line = line_with([at(0, 4), entrance])
-  line.toggle(first_switchback)
+  line.toggle(switchback(0))
   line.advance()
   expect line.holder(0).fume() == 0
-  line.toggle(first_switchback)
+  line.toggle(switchback(0))
   for _ in 0..3 { line.advance() }
   expect line.holder(0).overtaken_by == [1] and line.holder(0).mood() == :restless
   expect line.holder(1).fume() == 0
@@ -122,7 +119,7 @@ test "a square can't be closed while it's a visitor's only way, though the entra
 test "the ropes go back together, wherever a visitor is" {
   var line = line_with([at(Column(each(0..12)), Row(each(0..6)))])
   line.open_way_round()
-  line.toggle(first_switchback)
+  line.toggle(switchback(0))
   before = copy line
   line.put_ropes_back()
   expect line.pen == Pen.at_opening() and line.visitors == before.visitors

@@ -1,4 +1,4 @@
-fn at(column: Column, row: Row) -> Square { Square { column, row } }
+import ./fixtures { at, switchback }
 
 test "the day begins with a straight way to the ride, and no square sealed off" {
   pen = Pen.at_opening()
@@ -7,9 +7,9 @@ test "the day begins with a straight way to the ride, and no square sealed off" 
 
 test "each switchback adds ten steps, and all six use the whole pen" {
   var pen = Pen.at_opening()
-  for switchback in 0..6 {
-    pen = pen.toggled(:right_of(at(2 * switchback, 0)))
-    expect pen.distances.get(entrance) == 21 + 10 * switchback
+  for number in 0..6 {
+    pen = pen.toggled(switchback(number))
+    expect pen.distances.get(entrance) == 21 + 10 * number
   }
 }
 

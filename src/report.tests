@@ -1,8 +1,8 @@
-import ./pen { Rope, entrance }
-import ./timetable { Bus, Timetable }
+import ./fixtures { run_day_until, switchback }
+import ./timetable { Bus, Timetable, closing_time }
 
 fn report_at_closing(take today: Day) -> Text {
-  while not today.is_closed() { today.pass_minute() }
+  run_day_until(edit today, closing_time)
   lines(today).join("\n")
 }
 
@@ -26,9 +26,9 @@ test "the report accounts for everyone" {
 
 test "the report names the rider who was cut the worst" {
   var today = Day.new(Timetable { strollers: [0, 4, 5] })
-  today.toggle(Rope.right_of(entrance))
-  for _ in 0..5 { today.pass_minute() }
-  today.toggle(Rope.right_of(entrance))
+  today.toggle(switchback(0))
+  run_day_until(edit today, 5)
+  today.toggle(switchback(0))
   report = report_at_closing(today)
   expect report.contains("Grievances                   2")
   expect report.contains("Ada, visitor 1, saw 2 later arrivals board first.")

@@ -1,13 +1,11 @@
-import ./pen { Rope, Square }
-import ./timetable { Bus, Timetable }
-
-fn switchback(number: Int) -> Rope { :right_of(Square { column: 2 * number, row: 0 }) }
+import ./fixtures { one_bus, run_day_until, switchback }
+import ./timetable { Bus, Timetable, closing_time }
 
 // Plays a whole day with this many switchbacks, and never touches a rope again.
 fn left_alone(take schedule: Timetable, switchbacks: Int) -> Day {
   var today = Day.new(schedule)
   for number in 0..switchbacks { today.toggle(switchback(number)) }
-  while not today.is_closed() { today.pass_minute() }
+  run_day_until(edit today, closing_time)
   today
 }
 
@@ -36,7 +34,7 @@ fn wants_switchback(today: Day, number: Int) -> Bool {
 }
 
 test "riders score by their mood, and spills cost points" {
-  today = left_alone(Timetable { buses: [Bus { arrives: 4, passengers: 40 }] }, 0)
+  today = left_alone(one_bus(40), 0)
   expect Mood.all.map(mood => riders_in(today, mood)) == [6, 6, 12, 0] and today.spills == 16
   expect points(today) == 18 + 12 + 12 - 32 and perfect_points(today) == 120
   expect empty_seats(today) == 38 * 6 - 24 and stars(today) == 0
@@ -45,9 +43,9 @@ test "riders score by their mood, and spills cost points" {
 test "a grievance costs a point" {
   var today = Day.new(Timetable { strollers: [0, 5] })
   today.toggle(switchback(0))
-  for _ in 0..6 { today.pass_minute() }
+  run_day_until(edit today, 6)
   today.toggle(switchback(0))
-  while not today.is_closed() { today.pass_minute() }
+  run_day_until(edit today, closing_time)
   expect today.boarding.grievances == 1 and points(today) == 3 + 2 - 1
 }
 

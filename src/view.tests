@@ -1,9 +1,10 @@
 // A Session runs the view with no terminal.
 import random
 import ./app { Seed }
+import ./fixtures { game_with_bus, run_game_until }
 import ./level { Level }
 import ./mishap
-import ./timetable { Bus, Timetable, closing_time }
+import ./timetable { Timetable, closing_time }
 import ./post
 
 const up = "\x1b[A"
@@ -32,9 +33,7 @@ const unhook_others =
 type Player { game: App, session: ui.Session }
 
 // A player whose day has one bus, which arrives four minutes after opening.
-fn Player.new(passengers: Int) -> Player {
-  Player.of(App.with_timetable(1, Timetable { buses: [Bus { arrives: 4, passengers }] }))
-}
+fn Player.new(passengers: Int) -> Player { Player.of(game_with_bus(passengers)) }
 
 fn Player.of(take game: App) -> Player {
   var player = Player { game, session: ui.Session.new((80, 24)) }
@@ -155,11 +154,7 @@ test "a player who hooks a rope as advised isn't told at once to unhook it" {
 }
 
 fn Player.skip_to(edit self, minute: Int) {
-  while @game.today.minute < minute {
-    @game.pass_frame()
-    if @game.notice is not none { @game.age_notice(frame_time) }
-  }
-
+  run_game_until(edit @game, minute)
   _ = @screen()
 }
 
