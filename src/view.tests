@@ -1,81 +1,14 @@
-// A Session runs the view with no terminal.
 import random
 import ./app { Seed }
-import ./fixtures { game_with_bus, run_game_until }
+import ./fixtures { slow_frame }
 import ./level { Level }
 import ./mishap
+import ./player {
+  Player, advice_row, all_well, crew_waiting, down, escape, fence_row, jammed, keys_row, left,
+  none_left, paused_keys, question, right, starred, unhook, unhook_others, up, walked_back,
+}
 import ./timetable { Timetable, closing_time }
 import ./post
-
-const up = "\x1b[A"
-const down = "\x1b[B"
-const right = "\x1b[C"
-const left = "\x1b[D"
-const escape = "\x1b"
-
-const fence_row = 6
-const announcement_row = 19
-const advice_row = 20
-const keys_row = 22
-const question = " Quit in the middle of the day?   y quit   n carry on"
-const paused_keys = " Paused.   space carry on   ? instructions   q quit"
-const walked_back = " Someone spilled, because the line walked back through the entrance."
-const jammed = " The entrance is jammed! Whoever comes now spills onto the midway."
-const crew_waiting = " The crew is waiting. Open a way round the marked square, and keep it clear."
-const starred = " Those marked * will have to stand. Hook a rope in front of the first of them."
-const none_left = " Those marked * will have to stand. No switchback is left to add for them."
-const all_well = " All is well."
-const unhook = " The cars are leaving half empty. Unhook the switchbacks that nobody is in."
-
-const unhook_others =
-  " The cars are leaving half empty. Unhook empty switchbacks, except by the ▼▼▼."
-
-type Player { game: App, session: ui.Session }
-
-// A player whose day has one bus, which arrives four minutes after opening.
-fn Player.new(passengers: Int) -> Player { Player.of(game_with_bus(passengers)) }
-
-fn Player.of(take game: App) -> Player {
-  var player = Player { game, session: ui.Session.new((80, 24)) }
-  _ = player.screen()
-  player
-}
-
-// A player who has just started the program with `--day 42`, which is the day of the owner's cases.
-fn Player.at_opening(level: Level = 1) -> Player {
-  var game = App.new(42, level)
-  game.mode = :opening
-  Player.of(game)
-}
-
-// One who has opened that day's ride, and touched nothing until this minute.
-fn Player.at_minute(minute: Int, level: Level = 1) -> Player {
-  var player = Player.at_opening(level)
-  player.press(" ")
-  player.skip_to(minute)
-  player
-}
-
-fn Player.frame(edit self) -> Frame {
-  edit game = @game
-  @session.render((edit provider) => with ui.View = edit provider { show(edit game) })
-}
-
-fn Player.screen(edit self) -> Text { @frame().text() }
-
-fn Player.press(edit self, keys: Str) {
-  @session.send_keys(keys)
-  _ = @screen()
-}
-
-fn Player.wait(edit self, minutes: Int) {
-  for _ in 0..minutes * app.frames_per_minute {
-    @session.advance(frame_time)
-    _ = @screen()
-  }
-}
-
-fn Player.way(self) -> Size? { @game.today.line.pen.distances.get(pen.entrance) }
 
 test "w hooks the rope above the attendant, which turns the way down a switchback" {
   var player = Player.new(0)
@@ -153,11 +86,6 @@ test "a player who hooks a rope as advised isn't told at once to unhook it" {
   expect player.way() == 21 and player.screen().contains("All is well.")
 }
 
-fn Player.skip_to(edit self, minute: Int) {
-  run_game_until(edit @game, minute)
-  _ = @screen()
-}
-
 test "the report comes at closing time, and stays until a day is chosen" {
   var player = Player.new(8)
   player.skip_to(closing_time)
@@ -185,7 +113,7 @@ test "the worst case of cutting is shown whole, even for a long name late in the
 test "a rope key that comes with the day's last frame changes nothing after closing" {
   var player = Player.new(0)
   while player.game.frame < 600 * app.frames_per_minute - 1 { player.game.pass_frame() }
-  player.session.advance(frame_time)
+  player.session.advance(slow_frame)
   player.press("w")
   expect player.game.today.is_closed() and player.way() == 11
 }
@@ -205,13 +133,6 @@ test "space or ? stops the clock, the attendant and the ropes, until space or En
   expect player.game == before
   player.wait(1)
   expect player.game.today.minute == 3
-}
-
-// Expects the screen to be as it was before, apart from its line of keys.
-fn Player.expect_only_new_keys(edit self, before: Str, keys: Str) {
-  var expected = before.lines()
-  expected[keys_row] = keys
-  expect @screen().lines() == expected
 }
 
 test "a pause changes only the line of keys" {
@@ -292,25 +213,6 @@ test "whatever is pressed, the attendant is on the screen and the entrance is op
   }
 }
 
-// Runs to a post in the top two rows, where the visitors are, and tries one of its ropes.
-fn Player.try_any_rope(edit self, edit rng: random.Rng) {
-  (column, row) = (rng.below(13), rng.below(2))
-  while @game.attendant.column != column {
-    @game.run(if @game.attendant.column < column { :right } else { :left })
-  }
-
-  if @game.attendant.row != row {
-    @game.run(if row == 0 { :up } else { :down })
-  }
-
-  @press(["w", "a", "s", "d"][rng.below(4)])
-}
-
-fn Player.expect_whole(edit self, texts: [Text]) {
-  screen = @screen()
-  for text in texts { expect screen.contains(text) }
-}
-
 test "all that the game has to say fits on the smallest screen" (seed: Seed, level: Level) {
   set_time_limit(120s)
   var player = Player.of(App.new(seed, level)), rng = random.new(seed)
@@ -337,32 +239,6 @@ test "the instructions explain all three marks, and fit under the top line" {
     "space open the ride   q quit",
   ])
   expect not player.screen().contains("…")
-}
-
-// Returns the screen without the box that has this title.
-fn outside_box(screen: Str, title: Str) -> Text {
-  lines = screen.lines()
-  top = lines.find_where(line => line.contains("╭ {title}")) else panic("no box has that title")
-  first = lines[top].cut_text("╭ {title}").0.char_count()
-  var rows = lines.map(line => line.char_list())
-  last = first + (rows[top][first..].find('╮') else panic("the box has no corner"))
-  for edit row in rows[top..] {
-    is_bottom = row[first] == '╰'
-    row.remove_range(first, last + 1)
-    if is_bottom { break }
-  }
-
-  rows.map(row => row.map(cell => "{cell}").join("")).join("\n")
-}
-
-// Outside the box are the whole top line, perhaps the ride's whole name, and no other letter or
-// digit, apart from the mouth of a fuming rider.
-fn Player.expect_no_scraps(edit self, title: Str) {
-  outside = outside_box(@screen(), title)
-  top_line = "MIND THE ROPES {dashboard.header(@game)}"
-  expect outside.contains(top_line)
-  rest = outside.replace(top_line, "").replace("THE WHIP", "").replace("O", "")
-  expect rest.bytes.all(byte => not byte.is_letter() and not byte.is_digit())
 }
 
 test "neither box leaves scraps round it, in a window of any shape" {
@@ -444,11 +320,6 @@ test "q asks even before a day's first frame" {
   expect not player.session.has_quit()
 }
 
-fn Player.resize(edit self, columns: Int, rows: Int) {
-  @session.resize((columns, rows))
-  _ = @screen()
-}
-
 test "in a window that's too small, q asks, and the question stays up at any size" {
   var player = Player.at_minute(20)
   player.press(each("", " ", "?"))
@@ -516,23 +387,6 @@ test "no one key ends the day in any window, and the question ignores all but it
     asked.press(key)
     expect asked.session.has_quit() == (key is "y" | "Y")
     expect (asked.game == before) == (key is not "n" | "N" | " ")
-  }
-}
-
-// Hooks the first switchback at opening, and unhooks it at this minute, while it's in use.
-fn Player.unhooking_at(minute: Int) -> Player {
-  var player = Player.at_minute(0)
-  player.press("w")
-  player.skip_to(minute)
-  player.press("w")
-  player
-}
-
-// Lets a minute pass for each of these counts, which are the spills so far.
-fn Player.expect_advice(edit self, advice: Str, spills: [Int]) {
-  for count in spills {
-    @wait(1)
-    expect @screen().lines()[advice_row] == advice and @game.today.spills == count
   }
 }
 
@@ -608,15 +462,6 @@ test "after a day of one star, n and r both keep the level" {
   expect player.game == App.new(Seed(seed), 1)
 }
 
-// A player at the report of a day with just three stars: seven rode happily, and two came too late.
-fn Player.with_three_stars(level: Level) -> Player {
-  schedule = Timetable { strollers: [0, 20, 40, 60, 80, 100, 120, 598, 599] }
-  var player = Player.of(App.with_timetable(42, schedule, level))
-  player.skip_to(closing_time)
-  player.expect_whole(["★★★☆☆"])
-  player
-}
-
 test "after three stars, n goes up a level, to 5 at most" {
   (level, next) = each((1, 2), (4, 5), (5, 5))
   var player = Player.with_three_stars(Level(level))
@@ -638,15 +483,6 @@ test "after three stars, r keeps the level" {
   player.press("r")
   expect player.game == App.new(42, level)
 }
-
-// The column whose square is marked for a cleanup, counting the entrance as 1.
-fn Player.marked_column(edit self) -> Int? {
-  (before, some(after)) = @screen().lines()[fence_row].cut_text("▼▼▼") else return none
-  expect not after.contains("▼") and before.char_count() % 4 == 3
-  (before.char_count() - 11) / 4
-}
-
-fn Player.announcement(edit self) -> Text { @screen().lines()[announcement_row].trim() }
 
 test "buses and strollers are the same at every level" (seed: Seed, level: Level) {
   expect Timetable { ..App.new(seed, level).today.timetable, mishaps: [] }
@@ -699,12 +535,6 @@ test "from 5:30 through 6:15 at level 5, a cleanup and a held train are both ann
   }
 }
 
-// Returns the number at the end of the row on which this tally is shown.
-fn Player.tally(edit self, label: Str) -> Int? {
-  row = try @screen().lines().first_where(line => line.contains("{label} "))
-  (try row.words().last()).to_int()
-}
-
 test "the held train at level 3 is foreseen by *, and leaves 16 minutes late" {
   (level, stars, riders, empty_seats) = each((3, 1, 47, 13), (2, 0, 48, 18))
   var player = Player.at_minute(159, Level(level))
@@ -714,25 +544,6 @@ test "the held train at level 3 is foreseen by *, and leaves 16 minutes late" {
   expect player.tally("Riders") == riders
   player.skip_to(176)
   expect player.tally("Empty seats") == empty_seats
-}
-
-fn Player.open_way_round(edit self) { @press("{right}{right}s{right}s") }
-
-fn Player.is_closed_off(edit self) -> Bool { @screen().contains("▒▒▒") }
-
-// Lets the day end, and expects these lines in the report, however they're spaced.
-fn Player.expect_report(edit self, lines: [Text]) {
-  @skip_to(closing_time)
-  words = @screen().words().list().join(" ")
-  for line in lines { expect words.contains(" {line} ") }
-}
-
-// Lets the clock run to each minute, and expects this tally then.
-fn Player.expect_tallies(edit self, label: Str, expected: [(Int, Int)]) {
-  for (minute, value) in expected {
-    @skip_to(minute)
-    expect @tally(label) == value
-  }
 }
 
 test "a crew whose square is the only way waits all hour, at a point a minute" {
@@ -863,8 +674,6 @@ test "at a new level's instructions the ride hasn't opened, so q quits at once" 
   expect player.session.has_quit()
 }
 
-fn Player.pen_picture(self) -> Text { pen_view.draw(@game).text().replace("@", "•") }
-
 test "o unhooks every switchback, and leaves the attendant at their post" {
   var player = Player.at_minute(0)
   player.press("w{right}{right}w")
@@ -992,7 +801,7 @@ test "o does nothing at the report, even if it comes with the day's last frame" 
   var player = Player.at_minute(0)
   player.press("w")
   while player.game.frame < 600 * app.frames_per_minute - 1 { player.game.pass_frame() }
-  player.session.advance(frame_time)
+  player.session.advance(slow_frame)
   player.press("o")
   (screen, game) = (player.screen(), copy player.game)
   expect screen.contains("Closing time") and player.way() == 21
@@ -1042,22 +851,6 @@ test "the first page of the instructions names o with the other keys, and can be
   expect player.screen().lines()[22].ends_with("╯") and not player.screen().contains("…")
 }
 
-// Lets the clock run through these minutes, and expects this advice in each.
-fn Player.expect_advice_during(edit self, first: Int, last: Int, advice: Str) {
-  for minute in first..=last {
-    @skip_to(minute)
-    expect @screen().lines()[advice_row] == advice
-  }
-}
-
-// At 10:30 on day 136, presses these keys, opens a way round the marked square and ropes it off.
-fn Player.roping_off(first_keys: Str) -> Player {
-  var player = Player.of(App.new(136, 2))
-  player.skip_to(30)
-  player.press("{first_keys}{right.repeat(6)}sw{right}s{left}")
-  player
-}
-
 test "the advice doesn't say to unhook the rope that keeps people off the marked square" {
   var player = Player.roping_off("")
   player.expect_advice_during(30, 42, all_well)
@@ -1078,13 +871,6 @@ test "the ┊ beside a cleanup's square stops counting once the mark is up" {
   player = Player.at_minute(0, level: 1)
   player.press("{right}{right}w")
   player.expect_advice_during(16, 36, unhook)
-}
-
-// A player who hooks this many switchbacks at 10:00, from the entrance on.
-fn Player.hooking_first(count: Int) -> Player {
-  var player = Player.at_minute(0)
-  player.press("w" + "{right}{right}w".repeat(count - 1))
-  player
 }
 
 test "with all six switchbacks hooked, the advice never says to hook a rope" {
@@ -1122,14 +908,6 @@ test "the advice says how many will be shut out at closing time" {
   }
 
   player.expect_report(["Still in line at closing {count}"])
-}
-
-// Lets real time pass, at whatever speed the clock is running.
-fn Player.wait_for(edit self, time: Duration) {
-  for _ in 0..time.ms() / 10 {
-    @session.advance(10ms)
-    _ = @screen()
-  }
 }
 
 test "the notice about the fence lasts as long on the fast clock as on the slow" {

@@ -1,0 +1,251 @@
+// The helpers of every test that presses keys and reads the screen. A Player runs the view in a
+// Session, which needs no terminal.
+import random
+import extra/term_ui as ui
+import extra/tui { Frame }
+import ./app { App }
+import ./dashboard
+import ./fixtures { game_with_bus, run_game_until, slow_frame }
+import ./level { Level }
+import ./pen
+import ./pen_view
+import ./timetable { Timetable, closing_time }
+import ./view
+
+pub const up = "\x1b[A"
+pub const down = "\x1b[B"
+pub const right = "\x1b[C"
+pub const left = "\x1b[D"
+pub const escape = "\x1b"
+
+pub const fence_row = 6
+pub const announcement_row = 19
+pub const advice_row = 20
+pub const keys_row = 22
+pub const question = " Quit in the middle of the day?   y quit   n carry on"
+pub const paused_keys = " Paused.   space carry on   ? instructions   q quit"
+pub const walked_back = " Someone spilled, because the line walked back through the entrance."
+pub const jammed = " The entrance is jammed! Whoever comes now spills onto the midway."
+
+pub const crew_waiting =
+  " The crew is waiting. Open a way round the marked square, and keep it clear."
+
+pub const starred = " Those marked * will have to stand. Hook a rope in front of the first of them."
+pub const none_left = " Those marked * will have to stand. No switchback is left to add for them."
+pub const all_well = " All is well."
+pub const unhook = " The cars are leaving half empty. Unhook the switchbacks that nobody is in."
+
+pub const unhook_others =
+  " The cars are leaving half empty. Unhook empty switchbacks, except by the ▼▼▼."
+
+pub data Player { game: App, session: ui.Session }
+
+// ---- Starting ----
+
+pub fn Player.of(take game: App) -> Player {
+  var player = Player { game, session: ui.Session.new((80, 24)) }
+  _ = player.screen()
+  player
+}
+
+// A player whose day has one bus, which arrives four minutes after opening.
+pub fn Player.new(passengers: Int) -> Player { Player.of(game_with_bus(passengers)) }
+
+// A player who has just started the program with `--day 42`, which is the day of the owner's cases.
+pub fn Player.at_opening(level: Level = 1) -> Player {
+  var game = App.new(42, level)
+  game.mode = :opening
+  Player.of(game)
+}
+
+// One who has opened that day's ride, and touched nothing until this minute.
+pub fn Player.at_minute(minute: Int, level: Level = 1) -> Player {
+  var player = Player.at_opening(level)
+  player.press(" ")
+  player.skip_to(minute)
+  player
+}
+
+// Hooks the first switchback at opening, and unhooks it at this minute, while it's in use.
+pub fn Player.unhooking_at(minute: Int) -> Player {
+  var player = Player.at_minute(0)
+  player.press("w")
+  player.skip_to(minute)
+  player.press("w")
+  player
+}
+
+// A player who hooks this many switchbacks at 10:00, from the entrance on.
+pub fn Player.hooking_first(count: Int) -> Player {
+  var player = Player.at_minute(0)
+  player.press("w" + "{right}{right}w".repeat(count - 1))
+  player
+}
+
+// At 10:30 on day 136, presses these keys, opens a way round the marked square and ropes it off.
+pub fn Player.roping_off(first_keys: Str) -> Player {
+  var player = Player.of(App.new(136, 2))
+  player.skip_to(30)
+  player.press("{first_keys}{right.repeat(6)}sw{right}s{left}")
+  player
+}
+
+// A player at the report of a day with just three stars: seven rode happily, and two came too late.
+pub fn Player.with_three_stars(level: Level) -> Player {
+  schedule = Timetable { strollers: [0, 20, 40, 60, 80, 100, 120, 598, 599] }
+  var player = Player.of(App.with_timetable(42, schedule, level))
+  player.skip_to(closing_time)
+  player.expect_whole(["★★★☆☆"])
+  player
+}
+
+// ---- Acting ----
+
+pub fn Player.press(edit self, keys: Str) {
+  @session.send_keys(keys)
+  _ = @screen()
+}
+
+pub fn Player.resize(edit self, columns: Int, rows: Int) {
+  @session.resize((columns, rows))
+  _ = @screen()
+}
+
+pub fn Player.open_way_round(edit self) { @press("{right}{right}s{right}s") }
+
+// Runs to a post in the top two rows, where the visitors are, and tries one of its ropes.
+pub fn Player.try_any_rope(edit self, edit rng: random.Rng) {
+  (column, row) = (rng.below(13), rng.below(2))
+  while @game.attendant.column != column {
+    @game.run(if @game.attendant.column < column { :right } else { :left })
+  }
+
+  if @game.attendant.row != row {
+    @game.run(if row == 0 { :up } else { :down })
+  }
+
+  @press(["w", "a", "s", "d"][rng.below(4)])
+}
+
+// ---- Passing time ----
+
+pub fn Player.skip_to(edit self, minute: Int) {
+  run_game_until(edit @game, minute)
+  _ = @screen()
+}
+
+pub fn Player.wait(edit self, minutes: Int) {
+  for _ in 0..minutes * app.frames_per_minute {
+    @session.advance(slow_frame)
+    _ = @screen()
+  }
+}
+
+// Lets real time pass, at whatever speed the clock is running.
+pub fn Player.wait_for(edit self, time: Duration) {
+  for _ in 0..time.ms() / 10 {
+    @session.advance(10ms)
+    _ = @screen()
+  }
+}
+
+// ---- Reading the screen ----
+
+pub fn Player.frame(edit self) -> Frame {
+  edit game = @game
+  @session.render((edit provider) => with ui.View = edit provider { view.show(edit game) })
+}
+
+pub fn Player.screen(edit self) -> Text { @frame().text() }
+
+// Returns the number at the end of the row on which this tally is shown.
+pub fn Player.tally(edit self, label: Str) -> Int? {
+  row = try @screen().lines().first_where(line => line.contains("{label} "))
+  (try row.words().last()).to_int()
+}
+
+pub fn Player.announcement(edit self) -> Text { @screen().lines()[announcement_row].trim() }
+
+// The column whose square is marked for a cleanup, counting the entrance as 1.
+pub fn Player.marked_column(edit self) -> Int? {
+  (before, some(after)) = @screen().lines()[fence_row].cut_text("▼▼▼") else return none
+  expect not after.contains("▼") and before.char_count() % 4 == 3
+  (before.char_count() - 11) / 4
+}
+
+pub fn Player.is_closed_off(edit self) -> Bool { @screen().contains("▒▒▒") }
+
+pub fn Player.pen_picture(self) -> Text { pen_view.draw(@game).text().replace("@", "•") }
+
+pub fn Player.way(self) -> Size? { @game.today.line.pen.distances.get(pen.entrance) }
+
+// ---- Expecting ----
+
+pub fn Player.expect_whole(edit self, texts: [Text]) {
+  screen = @screen()
+  for text in texts { expect screen.contains(text) }
+}
+
+// Expects the screen to be as it was before, apart from its line of keys.
+pub fn Player.expect_only_new_keys(edit self, before: Str, keys: Str) {
+  var expected = before.lines()
+  expected[keys_row] = keys
+  expect @screen().lines() == expected
+}
+
+// Lets a minute pass for each of these counts, which are the spills so far.
+pub fn Player.expect_advice(edit self, advice: Str, spills: [Int]) {
+  for count in spills {
+    @wait(1)
+    expect @screen().lines()[advice_row] == advice and @game.today.spills == count
+  }
+}
+
+// Lets the clock run through these minutes, and expects this advice in each.
+pub fn Player.expect_advice_during(edit self, first: Int, last: Int, advice: Str) {
+  for minute in first..=last {
+    @skip_to(minute)
+    expect @screen().lines()[advice_row] == advice
+  }
+}
+
+// Lets the clock run to each minute, and expects this tally then.
+pub fn Player.expect_tallies(edit self, label: Str, expected: [(Int, Int)]) {
+  for (minute, value) in expected {
+    @skip_to(minute)
+    expect @tally(label) == value
+  }
+}
+
+// Lets the day end, and expects these lines in the report, however they're spaced.
+pub fn Player.expect_report(edit self, lines: [Text]) {
+  @skip_to(closing_time)
+  words = @screen().words().list().join(" ")
+  for line in lines { expect words.contains(" {line} ") }
+}
+
+// Outside the box are the whole top line, perhaps the ride's whole name, and no other letter or
+// digit, apart from the mouth of a fuming rider.
+pub fn Player.expect_no_scraps(edit self, title: Str) {
+  outside = outside_box(@screen(), title)
+  top_line = "MIND THE ROPES {dashboard.header(@game)}"
+  expect outside.contains(top_line)
+  rest = outside.replace(top_line, "").replace("THE WHIP", "").replace("O", "")
+  expect rest.bytes.all(byte => not byte.is_letter() and not byte.is_digit())
+}
+
+// Returns the screen without the box that has this title.
+fn outside_box(screen: Str, title: Str) -> Text {
+  lines = screen.lines()
+  top = lines.find_where(line => line.contains("╭ {title}")) else panic("no box has that title")
+  first = lines[top].cut_text("╭ {title}").0.char_count()
+  var rows = lines.map(line => line.char_list())
+  last = first + (rows[top][first..].find('╮') else panic("the box has no corner"))
+  for edit row in rows[top..] {
+    is_bottom = row[first] == '╰'
+    row.remove_range(first, last + 1)
+    if is_bottom { break }
+  }
+
+  rows.map(row => row.map(cell => "{cell}").join("")).join("\n")
+}
