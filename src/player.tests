@@ -19,8 +19,8 @@ pub const left = "\x1b[D"
 pub const escape = "\x1b"
 
 pub const fence_row = 6
-pub const announcement_row = 19
-pub const advice_row = 20
+const announcement_row = 19
+const advice_row = 20
 pub const keys_row = 22
 pub const question = " Quit in the middle of the day?   y quit   n carry on"
 pub const paused_keys = " Paused.   space carry on   ? instructions   q quit"
@@ -32,6 +32,7 @@ pub const crew_waiting =
 
 pub const starred = " Those marked * will have to stand. Hook a rope in front of the first of them."
 pub const none_left = " Those marked * will have to stand. No switchback is left to add for them."
+pub const standing = " Those marked ! are standing still, which sours their mood."
 pub const all_well = " All is well."
 pub const unhook = " The cars are leaving half empty. Unhook the switchbacks that nobody is in."
 
@@ -49,7 +50,7 @@ pub fn Player.of(take game: App) -> Player {
 }
 
 // A player whose day has one bus, which arrives four minutes after opening.
-pub fn Player.new(passengers: Int) -> Player { Player.of(game_with_bus(passengers)) }
+pub fn Player.with_bus(passengers: Int) -> Player { Player.of(game_with_bus(passengers)) }
 
 // A player who has just started the program with `--day 42`, which is the day of the owner's cases.
 pub fn Player.at_opening(level: Level = 1) -> Player {
@@ -111,6 +112,7 @@ pub fn Player.resize(edit self, columns: Int, rows: Int) {
   _ = @screen()
 }
 
+// From the post where the attendant starts, opens a way round the square of day 42's first cleanup.
 pub fn Player.open_way_round(edit self) { @press("{right}{right}s{right}s") }
 
 // Runs to a post in the top two rows, where the visitors are, and tries one of its ropes.
@@ -128,20 +130,31 @@ pub fn Player.try_any_rope(edit self, edit rng: random.Rng) {
 }
 
 // ---- Passing time ----
+// To get to a time of day, use `skip_to`, which is much the quickest. It goes round the view, so it
+// moves even a stopped clock. To test whether the clock runs, use `wait_minutes`, and to test
+// something that's timed in seconds, or on the fast clock, use `wait_for`.
 
+// Moves the game on to this minute since opening, and draws only that.
 pub fn Player.skip_to(edit self, minute: Int) {
   run_game_until(edit @game, minute)
   _ = @screen()
 }
 
-pub fn Player.wait(edit self, minutes: Int) {
+// Moves the game on so that the day's last frame comes together with the next key.
+pub fn Player.skip_to_last_frame(edit self) {
+  while @game.frame < 600 * app.frames_per_minute - 1 { @game.pass_frame() }
+  @session.advance(slow_frame)
+}
+
+// Runs the view for as long as this many park minutes take on the slow clock.
+pub fn Player.wait_minutes(edit self, minutes: Int) {
   for _ in 0..minutes * app.frames_per_minute {
     @session.advance(slow_frame)
     _ = @screen()
   }
 }
 
-// Lets real time pass, at whatever speed the clock is running.
+// Runs the view for this long, in steps that are shorter than a frame at either speed.
 pub fn Player.wait_for(edit self, time: Duration) {
   for _ in 0..time.ms() / 10 {
     @session.advance(10ms)
@@ -164,6 +177,8 @@ pub fn Player.tally(edit self, label: Str) -> Int? {
   (try row.words().last()).to_int()
 }
 
+pub fn Player.advice(edit self) -> Text { @screen().lines()[advice_row] }
+
 pub fn Player.announcement(edit self) -> Text { @screen().lines()[announcement_row].trim() }
 
 // The column whose square is marked for a cleanup, counting the entrance as 1.
@@ -177,10 +192,12 @@ pub fn Player.is_closed_off(edit self) -> Bool { @screen().contains("▒▒▒")
 
 pub fn Player.pen_picture(self) -> Text { pen_view.draw(@game).text().replace("@", "•") }
 
+// The steps from the entrance to the ride, whether or not the Walk tally is in sight.
 pub fn Player.way(self) -> Size? { @game.today.line.pen.distances.get(pen.entrance) }
 
 // ---- Expecting ----
 
+// Expects each of these to be on the screen, with nothing cut off.
 pub fn Player.expect_whole(edit self, texts: [Text]) {
   screen = @screen()
   for text in texts { expect screen.contains(text) }
@@ -193,20 +210,17 @@ pub fn Player.expect_only_new_keys(edit self, before: Str, keys: Str) {
   expect @screen().lines() == expected
 }
 
-// Lets a minute pass for each of these counts, which are the spills so far.
-pub fn Player.expect_advice(edit self, advice: Str, spills: [Int]) {
-  for count in spills {
-    @wait(1)
-    expect @screen().lines()[advice_row] == advice and @game.today.spills == count
-  }
-}
-
-// Lets the clock run through these minutes, and expects this advice in each.
-pub fn Player.expect_advice_during(edit self, first: Int, last: Int, advice: Str) {
+// Waits for each minute from `first` through `last`, and expects this advice in it. If `spills` is
+// given, it has the number who have spilled by each of those minutes.
+pub fn Player.expect_advice(edit self, first: Int, last: Int, advice: Str, spills: [Int] = []) {
+  var spilled = List<Int>()
   for minute in first..=last {
-    @skip_to(minute)
-    expect @screen().lines()[advice_row] == advice
+    @wait_minutes(minute - @game.today.minute)
+    expect @game.today.minute == minute and @advice() == advice
+    spilled.push(@game.today.spills)
   }
+
+  expect spills.is_empty() or spilled == spills
 }
 
 // Lets the clock run to each minute, and expects this tally then.

@@ -1,17 +1,16 @@
 import random
 import ./app { Seed }
-import ./fixtures { slow_frame }
 import ./level { Level }
 import ./mishap
 import ./player {
-  Player, advice_row, all_well, crew_waiting, down, escape, fence_row, jammed, keys_row, left,
-  none_left, paused_keys, question, right, starred, unhook, unhook_others, up, walked_back,
+  Player, all_well, crew_waiting, down, escape, fence_row, jammed, keys_row, left, none_left,
+  paused_keys, question, right, standing, starred, unhook, unhook_others, up, walked_back,
 }
 import ./timetable { Timetable, closing_time }
 import ./post
 
 test "w hooks the rope above the attendant, which turns the way down a switchback" {
-  var player = Player.new(0)
+  var player = Player.with_bus(0)
   expect player.screen().contains("» → ┊ →   → ┊ →")
   player.press("{right}{right}w")
   expect player.screen().contains("» → ┊ →   ↓ ┃ →") and player.way() == 21
@@ -26,68 +25,68 @@ test "each of w, a, s and d changes the rope on its own side of the post" {
     ("s", :right_of(pen.Square { column: 2, row: 2 })),
     ("d", :below(pen.Square { column: 3, row: 1 })),
   )
-  var player = Player.new(0)
+  var player = Player.with_bus(0)
   player.press("{right}{right}{down}{key}")
   expect player.game.today.line.pen == pen.Pen.at_opening().toggled(rope)
 }
 
 test "the attendant stops at the fence, which can't be unhooked" {
-  var player = Player.new(0)
+  var player = Player.with_bus(0)
   player.press("{left}{left}{left}{up}{up}{down}s")
   expect player.game.attendant == post.Post { column: 0, row: 1 }
   expect player.screen().contains("The fence doesn't unhook.")
-  player.wait(8)
+  player.wait_minutes(8)
   expect not player.screen().contains("fence")
 }
 
 test "a refusal says why" {
-  var player = Player.new(3)
+  var player = Player.with_bus(3)
   player.press("{right}w")
   expect player.screen().contains("Refused: that would cut the entrance off from the ride.")
-  player.wait(6)
+  player.wait_minutes(6)
   player.press("w")
   expect player.screen().contains("Refused: that would seal in 2 visitors.")
 }
 
 test "a visitor who'd have been sealed in stays lit up as they walk on" {
-  var player = Player.new(1)
-  player.wait(5)
+  var player = Player.with_bus(1)
+  player.wait_minutes(5)
   player.press("{right.repeat(7)}w")
-  player.wait(each(0, 1, 7))
+  player.wait_minutes(each(0, 1, 7))
   expect player.screen().contains("Refused: that would seal in 1 visitor.")
   expect ui.highlighted_text(player.frame()) == ":)\n@"
 }
 
 test "those who are going to stand are starred, until a switchback gives them a walk" {
-  var player = Player.new(8)
-  player.wait(13)
+  var player = Player.with_bus(8)
+  player.wait_minutes(13)
   expect player.screen().contains("» → ┊:)* :)*┊:)  :) ┊")
   player.press("{right}{right}w")
   expect player.screen().contains("» → ┊:)  :) ┃:)  :) ┊")
 }
 
 test "those who stand are marked, and frown" {
-  var player = Player.new(8)
-  player.wait(31)
+  var player = Player.with_bus(8)
+  player.wait_minutes(31)
   expect player.screen().contains(":|!┊:|!│")
 }
 
 test "once those who were starred are standing, the advice doesn't send the player after a star" {
-  var player = Player.new(8)
-  player.wait(24)
+  var player = Player.with_bus(8)
+  player.wait_minutes(24)
   expect player.screen().contains(":)!┊:)!│") and not player.screen().contains("*")
   expect player.screen().contains("Those marked !")
 }
 
 test "a player who hooks a rope as advised isn't told at once to unhook it" {
   var player = Player.of(App.new(42))
-  while not player.screen().contains("Hook a rope") { player.wait(1) }
+  while not player.screen().contains("Hook a rope") { player.wait_minutes(1) }
   player.press("w")
   expect player.way() == 21 and player.screen().contains("All is well.")
 }
 
 test "the report comes at closing time, and stays until a day is chosen" {
-  var player = Player.new(8)
+  var player = Player.with_bus(8)
   player.skip_to(closing_time)
   player.press("wasd{up}{left} \r")
   expect player.screen().contains("Riders served                8 of 8") and player.way() == 11
@@ -111,9 +110,8 @@ test "the worst case of cutting is shown whole, even for a long name late in the
 }
 
 test "a rope key that comes with the day's last frame changes nothing after closing" {
-  var player = Player.new(0)
-  while player.game.frame < 600 * app.frames_per_minute - 1 { player.game.pass_frame() }
-  player.session.advance(slow_frame)
+  var player = Player.with_bus(0)
+  player.skip_to_last_frame()
   player.press("w")
   expect player.game.today.is_closed() and player.way() == 11
 }
@@ -121,17 +119,17 @@ test "a rope key that comes with the day's last frame changes nothing after clos
 test "the day after the last is the first" { expect App.new(999_999).next_day().seed == 0 }
 
 test "space or ? stops the clock, the attendant and the ropes, until space or Enter" {
-  var player = Player.new(0)
-  player.wait(2)
+  var player = Player.with_bus(0)
+  player.wait_minutes(2)
   before = copy player.game
   player.press(each(" ", "?", " ?"))
   player.press("w{right}f")
-  player.wait(5)
+  player.wait_minutes(5)
   expect player.game.today.minute == 2 and player.way() == 11
   expect player.screen().contains("carry on")
   player.press(each(" ", "\r"))
   expect player.game == before
-  player.wait(1)
+  player.wait_minutes(1)
   expect player.game.today.minute == 3
 }
 
@@ -156,7 +154,7 @@ test "the instructions come before the ride opens, and at ? whether running or p
 }
 
 test "keys neither hurry the clock nor hold it up" {
-  var player = Player.new(0)
+  var player = Player.with_bus(0)
   for _ in 0..120 {
     player.session.advance(30ms)
     player.press("w{down}{up}")
@@ -166,7 +164,7 @@ test "keys neither hurry the clock nor hold it up" {
 }
 
 test "f speeds the clock up" {
-  var player = Player.new(0)
+  var player = Player.with_bus(0)
   player.press("f")
   for _ in 0..40 {
     player.session.advance(25ms)
@@ -177,10 +175,10 @@ test "f speeds the clock up" {
 }
 
 test "in a window that's too small, the game waits and can still be quit" {
-  var player = Player.new(0)
+  var player = Player.with_bus(0)
   player.session.resize(each((79, 24), (80, 23), (1, 1)))
   _ = player.screen()
-  player.wait(3)
+  player.wait_minutes(3)
   player.press("q")
   expect not player.session.has_quit()
   player.press("y")
@@ -188,7 +186,7 @@ test "in a window that's too small, the game waits and can still be quit" {
 }
 
 test "in a large window, the game is in the middle" {
-  var player = Player.new(0)
+  var player = Player.with_bus(0)
   player.session.resize((100, 30))
   expect player.screen().lines()[3].starts_with("{" ".repeat(11)}MIND THE ROPES")
 }
@@ -198,7 +196,7 @@ type Move = up | down | left | right | w | a | s | d | o | wait
 test "whatever is pressed, the attendant is on the screen and the entrance is open" (
   moves: List<Move>,
 ) {
-  var player = Player.new(40)
+  var player = Player.with_bus(40)
   for move in moves {
     match move {
       :up => player.press(up)
@@ -206,7 +204,7 @@ test "whatever is pressed, the attendant is on the screen and the entrance is op
       :left => player.press(left)
       :right => player.press(right)
       :w | :a | :s | :d | :o => player.press(move.name)
-      :wait => player.wait(1)
+      :wait => player.wait_minutes(1)
     }
 
     expect player.screen().count("@") == 1 and player.way() is not none
@@ -263,13 +261,13 @@ test "q stops the clock and asks, and only y quits" {
   running = player.screen()
   before = copy player.game
   player.press("q")
-  player.wait(14)  // Five seconds.
+  player.wait_minutes(14)  // Five seconds.
   player.press("qw{right}f?\rQ")
   player.expect_only_new_keys(running, question)
   expect running.contains("10:20 am") and not player.session.has_quit()
   player.press("n")
   expect player.game == before
-  player.wait(1)
+  player.wait_minutes(1)
   expect player.screen().contains("10:21 am")
   player.press(each("QY", "qy"))
   expect player.session.has_quit()
@@ -280,7 +278,7 @@ test "n, space or Esc goes back to just what was there before the question" {
   player.press(each("", "f", " ", "?", "f ?", "{right}w"))
   (screen, game) = (player.screen(), copy player.game)
   player.press("q")
-  player.wait(9)
+  player.wait_minutes(9)
   expect player.screen().lines()[keys_row] == question
   player.press(each("n", "N", " ", escape))
   expect player.screen() == screen and player.game == game and not player.session.has_quit()
@@ -298,7 +296,7 @@ test "a paused player can be asked, read the instructions, be asked again and ca
   expect player.screen().contains("Marks a visitor")
   player.press(" ")
   expect player.screen() == running
-  player.wait(1)
+  player.wait_minutes(1)
   expect player.screen().contains("10:51 am")
 }
 
@@ -337,7 +335,7 @@ test "in a window that's too small, q asks, and the question stays up at any siz
 
   player.press("q")
   player.resize(80, 24)
-  player.wait(3)
+  player.wait_minutes(3)
   expect player.screen().lines()[keys_row] == question and player.game.today == before.today
   player.resize(79, 24)
   expect player.screen() == asking
@@ -392,23 +390,23 @@ test "no one key ends the day in any window, and the question ignores all but it
 
 test "a spill behind a line that walks back is explained until seven minutes after the last" {
   var player = Player.unhooking_at(34)
-  player.expect_advice(walked_back, [1, 2, 2, 2, 2, 2, 2, 2, 2])
-  player.expect_advice(starred, [2])
+  player.expect_advice(35, 43, walked_back, spills: [1, 2, 2, 2, 2, 2, 2, 2, 2])
+  player.expect_advice(44, 44, starred, spills: [2])
   expect player.screen().contains("10:44 am")
 }
 
 test "a spill behind someone who's standing gets the warning of a jam" {
   var player = Player.unhooking_at(33)
-  player.expect_advice(jammed, [1])
-  player.expect_advice(walked_back, [2; 8])
-  player.expect_advice(starred, [2])
+  player.expect_advice(34, 34, jammed, spills: [1])
+  player.expect_advice(35, 42, walked_back, spills: [2; 8])
+  player.expect_advice(43, 43, starred, spills: [2])
   expect player.screen().contains("10:43 am")
 }
 
 test "on a day when no rope changes, no spill is blamed on walking back" {
   var player = Player.at_minute(102)
-  player.expect_advice(jammed, [1, 2, 3, 4, 5, 6, 7, 8, 9, 10])
-  player.expect_advice(starred, [10])
+  player.expect_advice(103, 112, jammed, spills: [1, 2, 3, 4, 5, 6, 7, 8, 9, 10])
+  player.expect_advice(113, 113, starred, spills: [10])
   expect player.screen().contains("11:53 am")
 
   player = Player.at_minute(0)
@@ -420,7 +418,7 @@ test "on a day when no rope changes, no spill is blamed on walking back" {
 
 test "the count runs on behind a notice" {
   var player = Player.unhooking_at(34)
-  player.wait(1)
+  player.wait_minutes(1)
 
   // The rope above the tenth post would seal in those to the left of it.
   expect player.game.today.line.visitors.count(each => each.square.column < 10) == 4
@@ -429,26 +427,26 @@ test "the count runs on behind a notice" {
     ("{right.repeat(9)}w", " Refused: that would seal in 4 visitors."),
   )
   player.press(keys)
-  player.expect_advice(notice, [2; 7])
-  player.expect_advice(walked_back, [2])
-  player.expect_advice(starred, [2])
+  player.expect_advice(36, 42, notice, spills: [2; 7])
+  player.expect_advice(43, 43, walked_back, spills: [2])
+  player.expect_advice(44, 44, starred, spills: [2])
 }
 
 test "the count waits while the clock is stopped" {
   var player = Player.unhooking_at(34)
-  player.wait(2)
+  player.wait_minutes(2)
   player.press(each(" ", "?", "q"))
-  player.wait(10)
+  player.wait_minutes(10)
   player.press(" ")
-  player.expect_advice(walked_back, [2; 7])
-  player.expect_advice(starred, [2])
+  player.expect_advice(37, 43, walked_back, spills: [2; 7])
+  player.expect_advice(44, 44, starred, spills: [2])
 }
 
 test "a new day starts with no spill to explain" {
   var player = Player.unhooking_at(34)
   player.skip_to(closing_time)
   player.press(each("n", "r"))
-  player.expect_advice(" All is well.", [0])
+  player.expect_advice(1, 1, all_well, spills: [0])
 }
 
 test "after a day of one star, n and r both keep the level" {
@@ -468,7 +466,7 @@ test "after three stars, n goes up a level, to 5 at most" {
   player.expect_whole(["n next day at level {next}   r this day again   q quit"])
   player.press("n")
   if next > level {
-    player.wait(3)
+    player.wait_minutes(3)
     player.expect_whole(["day 43", "10:00 am", "This is level {next} of 5.", "space open the ride"])
     player.press(" ")
   }
@@ -565,7 +563,7 @@ test "the advice says that the crew is waiting, unless the entrance is jammed" {
   var player = Player.at_minute(0, level: 2)
   for minute in 59..=120 {
     player.skip_to(minute)
-    advice = player.screen().lines()[advice_row]
+    advice = player.advice()
     if minute is 103..=112 {
       expect advice == jammed
     } else {
@@ -637,7 +635,7 @@ test "a long way with no ┊ hooked brings no advice to unhook" {
   player.skip_to(70)
   expect player.tally("Walk") == 13 and player.screen().contains("All is well.")
   player.press("{right}w")
-  expect player.screen().lines()[advice_row] == unhook_others
+  expect player.advice() == unhook_others
 }
 
 test "the second page of the instructions explains levels and mishaps, and fits" {
@@ -707,7 +705,7 @@ test "o before a switchback has emptied moves nobody, and lets people cut in" {
   player.press("o")
   expect player.tally("Walk") == 11 and player.tally("Score") == 3
   expect player.game.today.line.visitors == visitors and player.screen().contains("10:40 am")
-  player.expect_advice(walked_back, [1])
+  player.expect_advice(41, 41, walked_back, spills: [1])
   player.expect_report([
     "Riders served 145",
     "Spills onto the midway 44",
@@ -724,7 +722,7 @@ test "o before a cleanup takes away the way round, so the crew waits" {
   expect player.announcement() == "Cleanup in column 4, 11:00 am to 12:00 pm."
   expect player.marked_column() == 4
   player.expect_tallies("Score", [(60, 38)])
-  expect player.screen().lines()[advice_row] == crew_waiting
+  expect player.advice() == crew_waiting
   player.expect_report(["Crew kept waiting 60", "Score 202"])
 }
 
@@ -755,7 +753,7 @@ test "o is refused while the square is closed, and moves no rope at all" {
       else => "seal in {behind.with_noun("visitor", "visitors")}"
     }
 
-    expect player.screen().lines()[advice_row] == " Refused: that would {harm}."
+    expect player.advice() == " Refused: that would {harm}."
   }
 }
 
@@ -800,8 +798,7 @@ test "o does nothing in a window that's too small" {
 test "o does nothing at the report, even if it comes with the day's last frame" {
   var player = Player.at_minute(0)
   player.press("w")
-  while player.game.frame < 600 * app.frames_per_minute - 1 { player.game.pass_frame() }
-  player.session.advance(slow_frame)
+  player.skip_to_last_frame()
   player.press("o")
   (screen, game) = (player.screen(), copy player.game)
   expect screen.contains("Closing time") and player.way() == 21
@@ -853,31 +850,31 @@ test "the first page of the instructions names o with the other keys, and can be
 
 test "the advice doesn't say to unhook the rope that keeps people off the marked square" {
   var player = Player.roping_off("")
-  player.expect_advice_during(30, 42, all_well)
+  player.expect_advice(30, 42, all_well)
   player.expect_report(["Crew kept waiting 6", "Score 228"])
 }
 
 test "with another ┊ hooked too, the advice says to leave the one by the mark" {
   var player = Player.roping_off("w")
-  player.expect_advice_during(30, 42, unhook_others)
+  player.expect_advice(30, 42, unhook_others)
 }
 
 test "the ┊ beside a cleanup's square stops counting once the mark is up" {
   var player = Player.at_minute(0, level: 2)
   player.press("{right}{right}w")
-  player.expect_advice_during(16, 29, unhook)
-  player.expect_advice_during(30, 37, all_well)
+  player.expect_advice(16, 29, unhook)
+  player.expect_advice(30, 37, all_well)
 
   player = Player.at_minute(0, level: 1)
   player.press("{right}{right}w")
-  player.expect_advice_during(16, 36, unhook)
+  player.expect_advice(16, 36, unhook)
 }
 
 test "with all six switchbacks hooked, the advice never says to hook a rope" {
   var player = Player.hooking_first(6)
   for minute in 0..closing_time {
     player.skip_to(minute)
-    advice = player.screen().lines()[advice_row]
+    advice = player.advice()
     expect not advice.contains("Hook a rope")
     if minute is 44..=523 { expect advice == none_left }
   }
@@ -888,8 +885,8 @@ test "with all six switchbacks hooked, the advice never says to hook a rope" {
 test "a free ┊ is no help unless it's in front of a *" {
   var player = Player.at_minute(0)
   player.press("{right.repeat(10)}w")
-  player.expect_advice_during(38, 53, starred)
-  player.expect_advice_during(54, 59, none_left)
+  player.expect_advice(38, 53, starred)
+  player.expect_advice(54, 59, none_left)
   expect player.screen().count("┊") == 5
   expect dashboard.advice(player.game).1 == Style { color: :yellow }
 }
@@ -897,16 +894,10 @@ test "a free ┊ is no help unless it's in front of a *" {
 test "the advice says how many will be shut out at closing time" {
   (hooked, shut_out, count) = each((6, "7 visitors", 7), (4, "1 visitor", 1))
   var player = Player.hooking_first(hooked)
-  player.expect_advice_during(593, 598, " Closing time will shut out {shut_out}.")
+  player.skip_to(593)
+  player.expect_advice(593, 598, " Closing time will shut out {shut_out}.")
   expect dashboard.advice(player.game).1 == Style { color: :yellow }
-  if hooked == 6 {
-    player.expect_advice_during(
-      599,
-      599,
-      " Those marked ! are standing still, which sours their mood.",
-    )
-  }
-
+  if hooked == 6 { player.expect_advice(599, 599, standing) }
   player.expect_report(["Still in line at closing {count}"])
 }
 
@@ -916,7 +907,7 @@ test "the notice about the fence lasts as long on the fast clock as on the slow"
   player.wait_for(1s)
   player.press(each("", "f"))
   player.wait_for(1500ms)
-  expect player.screen().lines()[advice_row] == " The fence doesn't unhook."
+  expect player.advice() == " The fence doesn't unhook."
   player.wait_for(500ms)
   expect not player.screen().contains("fence")
 }
@@ -927,7 +918,7 @@ test "a refusal and its red light last about 2.7 seconds, whenever f is pressed"
   is_repeated: Bool,
 ) {
   set_time_limit(120s)
-  var player = Player.new(1)
+  var player = Player.with_bus(1)
   player.press("w{right}{right}w{right}{right}w{right}")  // The one visitor now has a long walk.
   player.skip_to(5)
   if is_repeated { player.press("w") }
@@ -935,7 +926,7 @@ test "a refusal and its red light last about 2.7 seconds, whenever f is pressed"
   player.press("w")
   for tenths, is_pressed in presses_f {
     if tenths <= 26 {
-      expect player.screen().lines()[advice_row] == " Refused: that would seal in 1 visitor."
+      expect player.advice() == " Refused: that would seal in 1 visitor."
       expect ui.highlighted_text(player.frame()).contains(":)")
     }
 
