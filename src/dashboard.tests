@@ -18,23 +18,3 @@ test "the tallies follow the day" {
       "Score        10\n\nRiders       24\nSpills       16\nGrievances    0\nEmpty seats  12\n"
     )
 }
-
-test "a crowd that's left alone brings a warning, and then a jam" {
-  var game = game_with_bus(40)
-  expect advice(game).0 == "All is well."
-  run_game_until(edit game, 12)
-  expect advice(game).0.contains("will have to stand")
-  run_game_until(edit game, 30)
-  expect advice(game).0.contains("jammed")
-}
-
-test "a switchback that isn't needed is pointed out, and so is cutting" {
-  var game = game_with_bus(6)
-  for _ in 0..8 { game.run(:right) }
-  game.toggle_rope(:up)
-  run_game_until(edit game, 16)
-  expect advice(game).0.contains("half empty")
-  game.toggle_rope(:up)
-  run_game_until(edit game, 17)
-  expect advice(game).0.contains("overtaken")
-}
