@@ -1,4 +1,7 @@
+import ./app { App, Seed }
 import ./fixtures { run_day_until, switchback }
+import ./level { Level }
+import ./player { Player, left, up }
 import ./timetable { Bus, Timetable, closing_time }
 
 fn report_at_closing(take today: Day) -> Text {
@@ -32,4 +35,28 @@ test "the report names the rider who was cut the worst" {
   report = report_at_closing(today)
   expect report.contains("Grievances                   2")
   expect report.contains("Ada, visitor 1, saw 2 later arrivals board first.")
+}
+
+test "the report comes at closing time, and stays until a day is chosen" {
+  var player = Player.with_bus(8)
+  player.skip_to(closing_time)
+  player.press("wasd{up}{left} \r")
+  expect player.screen().contains("Riders served                8 of 8") and player.way() == 11
+  (key, seed, level) = each(("r", 1, 1), ("n", 2, 2))
+  player.press(key)
+  if level == 2 { player.press(" ") }  // A new level starts at the instructions.
+  expect player.game == App.new(Seed(seed), Level(level))
+  expect not player.screen().contains("Closing time")
+}
+
+test "the worst case of cutting is shown whole, even for a long name late in the day" {
+  var player = Player.of(App.new(0))
+  for minute in [435, 450] {
+    player.skip_to(minute)
+    player.press("w")
+  }
+
+  player.skip_to(closing_time)
+  expect player.screen().contains("Quentin, visitor 155, saw 4 later arrivals board first.")
+  player.expect_no_scraps("Closing time")
 }

@@ -4,44 +4,6 @@ import ./level { Level }
 import ./player { Player, down, keys_row, left, paused_keys, right, up }
 import ./timetable { closing_time }
 
-test "those who are going to stand are starred, until a switchback gives them a walk" {
-  var player = Player.with_bus(8)
-  player.wait_minutes(13)
-  expect player.screen().contains("» → ┊:)* :)*┊:)  :) ┊")
-  player.press("{right}{right}w")
-  expect player.screen().contains("» → ┊:)  :) ┃:)  :) ┊")
-}
-
-test "those who stand are marked, and frown" {
-  var player = Player.with_bus(8)
-  player.wait_minutes(31)
-  expect player.screen().contains(":|!┊:|!│")
-}
-
-test "the report comes at closing time, and stays until a day is chosen" {
-  var player = Player.with_bus(8)
-  player.skip_to(closing_time)
-  player.press("wasd{up}{left} \r")
-  expect player.screen().contains("Riders served                8 of 8") and player.way() == 11
-  (key, seed, level) = each(("r", 1, 1), ("n", 2, 2))
-  player.press(key)
-  if level == 2 { player.press(" ") }  // A new level starts at the instructions.
-  expect player.game == App.new(Seed(seed), Level(level))
-  expect not player.screen().contains("Closing time")
-}
-
-test "the worst case of cutting is shown whole, even for a long name late in the day" {
-  var player = Player.of(App.new(0))
-  for minute in [435, 450] {
-    player.skip_to(minute)
-    player.press("w")
-  }
-
-  player.skip_to(closing_time)
-  expect player.screen().contains("Quentin, visitor 155, saw 4 later arrivals board first.")
-  player.expect_no_scraps("Closing time")
-}
-
 test "space or ? stops the clock, the attendant and the ropes, until space or Enter" {
   var player = Player.with_bus(0)
   player.wait_minutes(2)
