@@ -5,8 +5,8 @@ import ./dashboard
 import ./fixtures { game_with_bus, run_game_until }
 import ./mishap
 import ./player {
-  Player, all_well, crew_waiting, jammed, left, none_left, right, standing, starred, unhook,
-  unhook_others, walked_back,
+  Player, all_well, crew_waiting, jammed, left, none_left, overtaken, right, standing, starred,
+  unhook, unhook_others, walked_back,
 }
 import ./timetable { Timetable, closing_time }
 
@@ -181,4 +181,21 @@ test "the advice says how many will be shut out at closing time" {
   expect dashboard.advice(player.game).1 == Style { color: :yellow }
   if hooked == 6 { player.expect_advice(599, 599, standing) }
   player.expect_report(["Still in line at closing {count}"])
+}
+
+test "once a crowd has passed, the advice goes from ! to # to all is well, each in its color" {
+  var player = Player.at_minute(0)
+  player.press("w")
+  player.skip_to(40)
+  player.press("o")
+  for (first, last, words, style) in [
+    (58, 64, standing, Style { color: :yellow }),
+    (65, 66, overtaken, Style { color: :yellow }),
+    (67, 67, all_well, Style { dim: true }),
+  ] {
+    for minute in first..=last {
+      player.skip_to(minute)
+      expect player.advice() == words and player.style_of(words) == style
+    }
+  }
 }

@@ -1,5 +1,6 @@
 // Refusals and the notice about the fence: what they say, whom they light and how long they last.
 import extra/term_ui as ui
+import extra/tui { Style }
 import ./player { Player, down, left, right, up }
 import ./post
 
@@ -86,6 +87,22 @@ test "a notice waits while the clock is stopped" {
   if stop.size == 1 { player.press(" ") } else { player.resize(80, 24) }
   player.wait_for(1500ms)
   expect player.screen().contains("The fence doesn't unhook.")
+  player.wait_for(500ms)
+  expect not player.screen().contains("fence")
+}
+
+test "a new notice puts out a refusal's red light, and has its own full time" {
+  var player = Player.at_minute(1)
+  player.press("{right.repeat(7)}w")
+  expect player.advice() == " Refused: that would seal in 1 visitor."
+  expect player.style_of("Refused") == Style { color: :red, bold: true }
+  expect player.style_of(":)") == Style { color: :red, bold: true, reverse: true }
+  player.wait_for(2s)
+  player.press("{up}a")
+  expect player.advice() == " The fence doesn't unhook."
+  expect player.style_of(":)") == Style { color: :green, bold: true }
+  player.wait_for(2500ms)
+  expect player.advice() == " The fence doesn't unhook."
   player.wait_for(500ms)
   expect not player.screen().contains("fence")
 }

@@ -2,7 +2,7 @@
 // Session, which needs no terminal.
 import random
 import extra/term_ui as ui
-import extra/tui { Frame }
+import extra/tui { Frame, Style }
 import ./app { App }
 import ./dashboard
 import ./fixtures { game_with_bus, run_game_until, slow_frame }
@@ -32,6 +32,7 @@ pub const crew_waiting =
 
 pub const starred = " Those marked * will have to stand. Hook a rope in front of the first of them."
 pub const none_left = " Those marked * will have to stand. No switchback is left to add for them."
+pub const overtaken = " Those marked # were overtaken. Let a switchback empty before you unhook it."
 pub const standing = " Those marked ! are standing still, which sours their mood."
 pub const all_well = " All is well."
 pub const unhook = " The cars are leaving half empty. Unhook the switchbacks that nobody is in."
@@ -178,6 +179,11 @@ pub fn Player.tally(edit self, label: Str) -> Int? {
 }
 
 pub fn Player.advice(edit self) -> Text { @screen().lines()[advice_row] }
+
+// Returns the style of the first place on the screen that shows this text.
+pub fn Player.style_of(edit self, text: Str) -> Style? {
+  @frame().runs().flat_map(row => row).first_where(run => run.text.contains(text.trim()))?.style
+}
 
 pub fn Player.announcement(edit self) -> Text { @screen().lines()[announcement_row].trim() }
 

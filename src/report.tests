@@ -60,3 +60,11 @@ test "the worst case of cutting is shown whole, even for a long name late in the
   expect player.screen().contains("Quentin, visitor 155, saw 4 later arrivals board first.")
   player.expect_no_scraps("Closing time")
 }
+
+test "the stars come with a verdict" {
+  var untouched = Player.at_minute(0), all_hooked = Player.hooking_first(6)
+  untouched.skip_to(closing_time)
+  untouched.expect_whole(["★☆☆☆☆  The suggestion box is on fire."])
+  all_hooked.skip_to(closing_time)
+  all_hooked.expect_whole(["★★☆☆☆  The suggestion box is full."])
+}

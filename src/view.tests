@@ -100,3 +100,33 @@ test "neither box leaves scraps round it, in a window of any shape" {
   player.skip_to(closing_time)
   player.expect_no_scraps("Closing time")
 }
+
+test "a new day runs on the slow clock, even after a fast one" {
+  var player = Player.at_minute(0)
+  player.press("f")
+  player.skip_to(closing_time)
+  (key, seed) = each(("R", 42), ("N", 43))
+  player.press(key)
+  expect player.game.seed == seed and player.screen().lines()[keys_row].contains("f faster")
+  player.wait_for(3600ms)
+  expect player.screen().contains("10:10 am")
+}
+
+test "in a window that's too small, the keys of the instructions and the report do nothing" {
+  var player = Player.at_opening()
+  first_page = player.screen()
+  player.resize(79, 24)
+  player.press(" \r{right}")
+  player.resize(80, 24)
+  expect player.screen() == first_page
+  player.press("\r")
+  player.wait_minutes(1)
+  player.expect_whole(["10:01 am", "space pause"])
+
+  player.skip_to(closing_time)
+  closing = player.screen()
+  player.resize(79, 24)
+  player.press("nr")
+  player.resize(80, 24)
+  expect player.screen() == closing and closing.contains("Closing time, day 42")
+}
