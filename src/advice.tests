@@ -1,6 +1,5 @@
 // Which advice is due, and how it reads.
 import extra/tui { Style }
-import ./app { App }
 import ./dashboard
 import ./fixtures { game_with_bus, run_game_until }
 import ./mishap
@@ -12,11 +11,11 @@ import ./timetable { Timetable, closing_time }
 
 test "a crowd that's left alone brings a warning, and then a jam" {
   var game = game_with_bus(40)
-  expect dashboard.advice(game).0 == "All is well."
+  expect dashboard.line_of_advice(game).0 == "All is well."
   run_game_until(edit game, 12)
-  expect dashboard.advice(game).0.contains("will have to stand")
+  expect dashboard.line_of_advice(game).0.contains("will have to stand")
   run_game_until(edit game, 30)
-  expect dashboard.advice(game).0.contains("jammed")
+  expect dashboard.line_of_advice(game).0.contains("jammed")
 }
 
 test "a switchback that isn't needed is pointed out, and so is cutting" {
@@ -24,10 +23,10 @@ test "a switchback that isn't needed is pointed out, and so is cutting" {
   for _ in 0..8 { game.run(:right) }
   game.toggle_rope(:up)
   run_game_until(edit game, 16)
-  expect dashboard.advice(game).0.contains("half empty")
+  expect dashboard.line_of_advice(game).0.contains("half empty")
   game.toggle_rope(:up)
   run_game_until(edit game, 17)
-  expect dashboard.advice(game).0.contains("overtaken")
+  expect dashboard.line_of_advice(game).0.contains("overtaken")
 }
 
 test "a spill behind a line that walks back is explained until seven minutes after the last" {
@@ -138,7 +137,7 @@ test "a free ┊ is no help unless it's in front of a *" {
   player.expect_advice(38, 53, starred)
   player.expect_advice(54, 59, none_left)
   expect player.screen().count("┊") == 5
-  expect dashboard.advice(player.game).1 == Style { color: :yellow }
+  expect dashboard.line_of_advice(player.game).1 == Style { color: :yellow }
 }
 
 test "a long way with no ┊ hooked brings no advice to unhook" {
@@ -178,7 +177,7 @@ test "the advice says how many will be shut out at closing time" {
   var player = Player.hooking_first(hooked)
   player.skip_to(593)
   player.expect_advice(593, 598, " Closing time will shut out {shut_out}.")
-  expect dashboard.advice(player.game).1 == Style { color: :yellow }
+  expect dashboard.line_of_advice(player.game).1 == Style { color: :yellow }
   if hooked == 6 { player.expect_advice(599, 599, standing) }
   player.expect_report(["Still in line at closing {count}"])
 }

@@ -56,7 +56,7 @@ fn SideBySide.compare(self) {
   check_drawing(drawing.text(), @park, starred)
   check_cleanup(drawing.text(), @park)
   check_colors(drawing, @park, starred, if @game.notice is none { [] } else { @sealed_in })
-  advice = dashboard.advice(@game).0
+  advice = dashboard.line_of_advice(@game).0
   check_advice(advice, drawing.text())
   check_spill_advice(@game, @park)
   check_crew_advice(@game, @park)
@@ -160,7 +160,7 @@ fn check_advice(advice: Str, drawing: Str) {
 }
 
 fn check_spill_advice(game: App, park: Park) {
-  (advice, style) = dashboard.advice(game)
+  (advice, style) = dashboard.line_of_advice(game)
   if game.notice is not none {
     expect advice.starts_with("Refused") or advice == "The fence doesn't unhook."
   } else if park.spill_advice() is some(expected) {
@@ -171,7 +171,7 @@ fn check_spill_advice(game: App, park: Park) {
 }
 
 fn check_crew_advice(game: App, park: Park) {
-  (advice, style) = dashboard.advice(game)
+  (advice, style) = dashboard.line_of_advice(game)
   is_outranked = game.notice is not none or park.spill_advice() is not none
   if park.failed_tries.has(park.minute) and not is_outranked {
     expect advice.starts_with("The crew is waiting.") and style.color == :red

@@ -1,27 +1,16 @@
 // The words and numbers around the pen: the clock, the tallies, the mishaps and a line of advice.
 import extra/tui { Frame, Style }
-import ./app { App, Notice }
-import ./day { Day, allows, seats }
-import ./line { distance }
+import ./advice { Advice, most_pressing }
+import ./app { App }
+import ./day { Day }
 import ./mishap { Mishap }
-import ./pen { Pen, Rope, Square, entrance, switchbacks }
+import ./pen { Pen, entrance }
 import ./score
 import ./timetable { closing_time }
-import ./turn { steps_left }
 
 const opening_hour = 10
 const timeline_width = 40
 const tally_width = 15
-const crew_advice = "The crew is waiting. Open a way round the marked square, and keep it clear."
-const hook_advice = "Those marked * will have to stand. Hook a rope in front of the first of them."
-
-const no_switchback_advice =
-  "Those marked * will have to stand. No switchback is left to add for them."
-
-const unhook_advice = "The cars are leaving half empty. Unhook the switchbacks that nobody is in."
-
-const careful_unhook_advice =
-  "The cars are leaving half empty. Unhook empty switchbacks, except by the ▼▼▼."
 
 pub fn clock(minute: Int) -> Text {
   hour = opening_hour + minute / 60
@@ -79,142 +68,61 @@ fn announce(coming: Mishap) -> Text {
   }
 }
 
-// Returns what most needs the player's attention.
-pub fn advice(game: App) -> (Text, Style) {
-  // Only a notice comes before the reason for a spill.
-  claim if game.notice is none {
-    if any each in game.today.line.visitors { each.square == entrance and each.is_standing } {
-      result.0 == "The entrance is jammed! Whoever comes now spills onto the midway."
-    } else {
-      (result.0 == "Someone spilled, because the line walked back through the entrance.")
-        == (game.today.minute < game.walk_back_ends)
-    }
-  }
+pub fn line_of_advice(game: App) -> (Text, Style) {
+  // This carries the claims about which advice is due on to the words that are drawn.
+  claim reads_as(result.0, most_pressing(game))
 
-  // Only those come before the waiting crew.
-  claim (result.0 == "The crew is waiting. Open a way round the marked square, and keep it clear.")
-    == (game.today.is_crew_waiting()
-      and game.notice is none
-      and not game.today.line.is_jammed()
-      and game.today.minute >= game.walk_back_ends)
-
-  // It asks for a rope only if a switchback would help, and gives up only if none would.
-  claim if result.0
-      == "Those marked * will have to stand. Hook a rope in front of the first of them." {
-    any rope: Rope { would_help(game, rope) }
-  }
-
-  claim if result.0 == "Those marked * will have to stand. No switchback is left to add for them." {
-    every rope: Rope { not would_help(game, rope) }
-  }
-
-  // The advice to unhook is never about a ┊ beside a marked square. Some other one is hooked, and
-  // the exception is spelled out just when there's a mark.
-  spec says_to_spare =
-    result.0 == "The cars are leaving half empty. Unhook empty switchbacks, except by the ▼▼▼."
-  claim if result.0.starts_with("The cars") {
-    says_to_spare == any square: Square { is_marked(game.today, square) }
-  }
-
-  claim if result.0.starts_with("The cars") {
-    any rope in game.today.line.pen.ropes {
-      is_dotted(rope) and every square: Square {
-        not (is_marked(game.today, square) and is_beside(rope, square))
-      }
-    }
-  }
-
-  // All is well only if everyone in line is on course to ride.
-  claim if result.0 == "All is well." { game.forecast.shut_out == 0 }
-
-  if game.notice is some(notice) { return (describe(notice), Style { color: :red, bold: true }) }
-  today = game.today
-  marks = today.line.visitors.map(each => game.mark(each))
-  marked = today.timetable.marked_squares(today.minute)
-  prove if marked.first() is some(square) { is_marked(today, square) }
-  warning = Style { color: :yellow }
-  if today.line.is_jammed() {
-    ("The entrance is jammed! Whoever comes now spills onto the midway.", Style { color: :red })
-  } else if today.minute < game.walk_back_ends {
-    ("Someone spilled, because the line walked back through the entrance.", Style { color: :red })
-  } else if today.is_crew_waiting() {
-    (crew_advice, Style { color: :red })
-  } else if marks.has(:will_stand) {
-    (if can_add_switchback(game) { hook_advice } else { no_switchback_advice }, warning)
-  } else if marks.has(:overtaken) {
-    ("Those marked # were overtaken. Let a switchback empty before you unhook it.", warning)
-  } else if marks.has(:standing) {
-    ("Those marked ! are standing still, which sours their mood.", warning)
-  } else if is_running_light(today) and today.line.pen.has_switchback_hooked(away_from: marked) {
-    (if marked.is_empty() { unhook_advice } else { careful_unhook_advice }, warning)
-  } else if game.forecast.shut_out > 0 {
-    shut_out = game.forecast.shut_out.with_noun("visitor", "visitors")
-    ("Closing time will shut out {shut_out}.", warning)
-  } else {
-    ("All is well.", Style { dim: true })
-  }
+  due = most_pressing(game)
+  (words_for(due), style_for(due))
 }
 
-// This is an unhooked ┊. Hooking it is allowed, and lengthens the way of someone who's shown
-// with *.
-spec fn would_help(game: App, rope: Rope) -> Bool {
-  layout = game.today.line.pen
-  is_dotted(rope)
-    and not layout.ropes.has(rope)
-    and allows(game.today, layout.toggled(rope))
-    and any each in game.today.line.visitors {
-      game.mark(each) is :will_stand
-        and steps_left(layout.toggled(rope), each) > steps_left(layout, each)
-    }
-}
-
-// The square has ▼▼▼ above it.
-spec fn is_marked(today: Day, square: Square) -> Bool {
-  any each in today.timetable.mishaps {
-    each.kind == :cleanup(square) and each.starts - 30 <= today.minute < each.starts + 60
-  }
-}
-
-// The rope's place is one of the six ┊.
-spec fn is_dotted(rope: Rope) -> Bool {
-  rope is :right_of(left) and left.row == 0 and left.column % 2 == 0
-}
-
-spec fn is_beside(rope: Rope, square: Square) -> Bool {
-  rope is :right_of(left) and left.row == square.row and 0 <= square.column - left.column <= 1
-}
-
-fn can_add_switchback(game: App) -> Bool {
-  claim result == any rope: Rope { would_help(game, rope) }
-
-  switchbacks.any(rope => lengthens_way_for_star(game, rope))
-}
-
-// Tries to hook the rope on a copy of the line, so that it's refused just as the player's would be.
-fn lengthens_way_for_star(game: App, rope: Rope) -> Bool {
-  claim if is_dotted(rope) { result == would_help(game, rope) }
-
-  now = game.today.line
-  if now.pen.ropes.has(rope) { return false }
-  var tried = copy now
-  tried.toggle(rope) catch _ { return false }
-  now.visitors.any(each => {
-    game.mark(each) is :will_stand and distance(tried.pen, each) > distance(now.pen, each)
-  })
-}
-
-// A crowd may have come since the last train left, and a switchback that's still empty may be for
-// them. So everyone who's waiting has to fit on the next train too.
-fn is_running_light(today: Day) -> Bool {
-  last = today.departed.last() else return false
-  2 * last.size <= seats and today.loading.size + today.line.visitors.size <= seats
-}
-
-fn describe(notice: Notice) -> Text {
-  match notice {
-    :fence => "The fence doesn't unhook."
-    :refused(:entrance) => "Refused: that would cut the entrance off from the ride."
-    :refused(:visitors(tickets)) =>
+fn words_for(due: Advice) -> Text {
+  match due {
+    :notice(:fence) => "The fence doesn't unhook."
+    :notice(:refused(:entrance)) => "Refused: that would cut the entrance off from the ride."
+    :notice(:refused(:visitors(tickets))) =>
       "Refused: that would seal in {tickets.size.with_noun("visitor", "visitors")}."
+    :jammed => "The entrance is jammed! Whoever comes now spills onto the midway."
+    :walked_back => "Someone spilled, because the line walked back through the entrance."
+    :crew_waiting => "The crew is waiting. Open a way round the marked square, and keep it clear."
+    :hook => "Those marked * will have to stand. Hook a rope in front of the first of them."
+    :no_switchback_left =>
+      "Those marked * will have to stand. No switchback is left to add for them."
+    :overtaken => "Those marked # were overtaken. Let a switchback empty before you unhook it."
+    :standing => "Those marked ! are standing still, which sours their mood."
+    :unhook => "The cars are leaving half empty. Unhook the switchbacks that nobody is in."
+    :unhook_except_by_mark =>
+      "The cars are leaving half empty. Unhook empty switchbacks, except by the ▼▼▼."
+    :shut_out(count) => "Closing time will shut out {count.with_noun("visitor", "visitors")}."
+    :all_well => "All is well."
   }
+}
+
+fn style_for(due: Advice) -> Style {
+  match due {
+    :notice(_) => Style { color: :red, bold: true }
+    :jammed | :walked_back | :crew_waiting => Style { color: :red }
+    :hook | :no_switchback_left | :overtaken | :standing => Style { color: :yellow }
+    :unhook | :unhook_except_by_mark | :shut_out(_) => Style { color: :yellow }
+    :all_well => Style { dim: true }
+  }
+}
+
+// Each sentence that a claim is about is drawn for its own advice, and for no other. The words are
+// written out again on purpose, so that a slip in `words_for` can't change the claim too.
+spec fn reads_as(drawn: Str, due: Advice) -> Bool {
+  (due is :jammed) == (drawn == "The entrance is jammed! Whoever comes now spills onto the midway.")
+    and (due is :walked_back)
+      == (drawn == "Someone spilled, because the line walked back through the entrance.")
+    and (due is :crew_waiting)
+      == (drawn == "The crew is waiting. Open a way round the marked square, and keep it clear.")
+    and (due is :hook)
+      == (drawn == "Those marked * will have to stand. Hook a rope in front of the first of them.")
+    and (due is :no_switchback_left)
+      == (drawn == "Those marked * will have to stand. No switchback is left to add for them.")
+    and (due is :unhook)
+      == (drawn == "The cars are leaving half empty. Unhook the switchbacks that nobody is in.")
+    and (due is :unhook_except_by_mark)
+      == (drawn == "The cars are leaving half empty. Unhook empty switchbacks, except by the ▼▼▼.")
+    and (due is :all_well) == (drawn == "All is well.")
 }

@@ -208,7 +208,7 @@ fn scene(game: App) -> Frame {
   frame.put(64, 6, "Level {game.level}", Style { color: :cyan })
   frame.put_frame(64, 7, dashboard.tallies(game.today))
   frame.put(1, 19, dashboard.announcement(game.today), pen_view.mishap_style)
-  (advice, style) = dashboard.advice(game)
+  (advice, style) = dashboard.line_of_advice(game)
   frame.put(1, 20, advice, style)
   (keys, keys_style) = line_of_keys(game)
   frame.put(1, 22, keys, keys_style)

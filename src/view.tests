@@ -75,7 +75,7 @@ test "all that the game has to say fits on the smallest screen" (seed: Seed, lev
   for minute in 0..closing_time by 3 {
     player.skip_to(minute)
     player.try_any_rope(edit rng)
-    player.expect_whole([dashboard.header(player.game), dashboard.advice(player.game).0])
+    player.expect_whole([dashboard.header(player.game), dashboard.line_of_advice(player.game).0])
     player.expect_whole([dashboard.announcement(player.game.today), "Level {level}"])
   }
 
