@@ -102,13 +102,7 @@ fn ask_for_room(edit game: App) {
   }
 
   ui.text("{request}, or press q to quit.")
-  if is_typed('q') {
-    if game.mode is :opening or game.today.is_closed() {
-      ui.quit()
-    } else {
-      game.is_asking_to_quit = true
-    }
-  }
+  handle_q(edit game)
 }
 
 // Shows as much of each paragraph as fits before any of the next. With a `ui.text` for each, they
@@ -118,6 +112,14 @@ fn show_from_top(paragraphs: [Run]) {
     lines = paragraphs.flat_map(paragraph => tui.wrap([paragraph], frame.columns))
     for row, line in lines { frame.put_row(0, row, line) }
   })
+}
+
+// While a day is being played, q asks first, and at other times it quits. Each screen has to call
+// this itself, since a dialog hides the keys from all that's outside it.
+fn handle_q(edit game: App) {
+  if not is_typed('q') { return }
+  is_being_played = game.mode is not :opening and not game.today.is_closed()
+  if is_being_played { game.is_asking_to_quit = true } else { ui.quit() }
 }
 
 fn ask_about_quitting(edit game: App) {
@@ -135,10 +137,7 @@ fn instructions(edit game: App) {
     ui.label("{other_page}   space {action}   q quit", style: faint, align: :center)
     if ui.is_pressed(:right) { game.page = :levels }
     if ui.is_pressed(:left) { game.page = :basics }
-    if is_typed('q') {
-      if game.mode is :opening { ui.quit() } else { game.is_asking_to_quit = true }
-    }
-
+    handle_q(edit game)
     if is_told_to_carry_on() { (game.mode, game.page) = (:running, :basics) }
   })
 }
@@ -146,11 +145,13 @@ fn instructions(edit game: App) {
 fn pause(edit game: App) {
   if is_told_to_carry_on() { game.mode = :running }
   if ui.is_pressed(:char('?')) { game.mode = :instructions }
-  if is_typed('q') { game.is_asking_to_quit = true }
+  handle_q(edit game)
 }
 
 fn play(edit game: App) {
-  // The ropes come first, since what follows may close the day or pause it.
+  // q and the ropes come first, since what follows may close the day or pause it.
+  handle_q(edit game)
+  if game.is_asking_to_quit { return }
   for direction in Direction.all {
     if ui.is_pressed(run_key(direction)) { game.run(direction) }
     if is_typed(rope_key(direction)) { game.toggle_rope(direction) }
@@ -163,7 +164,6 @@ fn play(edit game: App) {
   if ui.is_pressed(:char(' ')) { game.mode = :paused }
   if ui.is_pressed(:char('?')) { game.mode = :instructions }
   if is_typed('f') { game.is_fast = not game.is_fast }
-  if is_typed('q') { game.is_asking_to_quit = true }
 }
 
 // No key that runs or hooks does anything here, so a player who's still busy can't dismiss it.
@@ -178,7 +178,7 @@ fn closing_report(edit game: App) {
     ui.label(keys, style: faint, align: :center)
     if is_typed('n') { game = game.next_day() }
     if is_typed('r') { game = App.new(game.seed, game.level) }
-    if is_typed('q') { ui.quit() }
+    handle_q(edit game)
   })
 }
 
