@@ -1,7 +1,6 @@
 // The game as the player has it: the day, the attendant and what the last key did. This module
 // knows nothing about the screen.
-import ./boarding { Ticket }
-import ./day { Day, allows, is_next_minute, is_rehooked }
+import ./day { Day, Forecast, allows, is_next_minute, is_rehooked }
 import ./level { Level, level_after }
 import ./line { Refusal }
 import ./mishap
@@ -19,9 +18,6 @@ pub const frames_per_minute = 4
 const notice_time = 2700ms
 const walk_back_minutes = 8
 
-// A shorter wait than this isn't worth a switchback, which adds ten steps.
-const long_wait = 5
-
 // The clock runs only in `running`. `opening` is the instructions before the ride has opened.
 pub type Mode = opening | running | paused | instructions
 
@@ -32,14 +28,6 @@ pub type Notice = fence | refused(Refusal)
 
 // What's shown beside a visitor's face.
 pub type Mark = standing | will_stand | overtaken | plain
-
-// What will happen to those in line, unless the ropes change.
-pub data Forecast {
-  // Those who have a long stand ahead of them.
-  will_stand: List<Ticket>,
-  // How many won't have boarded by closing time.
-  shut_out: Size,
-}
 
 pub type App {
   pub readonly seed: Seed,
@@ -58,10 +46,11 @@ pub type App {
   pub readonly notice_age: Duration = 0s,
   // The minute at which the advice stops blaming a spill on the line walking back.
   pub readonly walk_back_ends: Size = 0,
+  // It's kept here because every frame draws from it.
   pub readonly forecast: Forecast,
 }
   // The forecast is never out of date.
-  claim @forecast == forecast_for(@today)
+  claim @forecast == @today.forecast()
   // Only the ropes and the clock change the day.
   claim every method except [toggle_rope, put_ropes_back, pass_frame] {
     identical(@today, old @today)
@@ -79,7 +68,7 @@ pub fn App.with_timetable(seed: Seed, take schedule: Timetable, level: Level = 1
   claim result.walk_back_ends == 0
 
   today = Day.new(schedule)
-  App { seed, level, forecast: forecast_for(today), today }
+  App { seed, level, forecast: today.forecast(), today }
 }
 
 pub fn App.next_level(self) -> Level { level_after(@level, score.stars(@today)) }
@@ -109,7 +98,7 @@ pub fn App.toggle_rope(edit self, direction: Direction) {
   rope = @attendant.rope(direction) else return @show(:fence)
   @today.toggle(rope) catch refusal { return @show(:refused(refusal)) }
   @notice = none
-  @forecast = forecast_for(@today)
+  @forecast = @today.forecast()
 }
 
 pub fn App.put_ropes_back(edit self) {
@@ -127,7 +116,7 @@ pub fn App.put_ropes_back(edit self) {
 
   @today.put_ropes_back() catch refusal { return @show(:refused(refusal)) }
   @notice = none
-  @forecast = forecast_for(@today)
+  @forecast = @today.forecast()
 }
 
 pub fn App.pass_frame(edit self) {
@@ -165,7 +154,7 @@ pub fn App.pass_frame(edit self) {
       @walk_back_ends = @today.minute + walk_back_minutes
     }
 
-    @forecast = forecast_for(@today)
+    @forecast = @today.forecast()
   }
 }
 
@@ -177,7 +166,7 @@ pub fn App.age_notice(edit self, time: Duration) {
 }
 
 pub fn App.mark(self, who: Visitor) -> Mark {
-  mark_for(who.is_standing, @forecast.will_stand.has(who.ticket), not who.overtaken_by.is_empty())
+  mark_for(who.is_standing, @forecast.has_long_wait(who.ticket), not who.overtaken_by.is_empty())
 }
 
 table mark_for(is_standing: Bool, will_stand: Bool, was_overtaken: Bool) -> Mark {
@@ -190,11 +179,4 @@ table mark_for(is_standing: Bool, will_stand: Bool, was_overtaken: Bool) -> Mark
 fn App.show(edit self, take notice: Notice) {
   @notice = notice
   @notice_age = 0s
-}
-
-fn forecast_for(today: Day) -> Forecast {
-  outlook = today.look_ahead()
-  will_stand =
-    outlook.waits.filter_map((ticket, wait) => if wait >= long_wait { ticket } else { none })
-  Forecast { will_stand, shut_out: outlook.shut_out }
 }

@@ -50,7 +50,8 @@ fn SideBySide.compare(self) {
   expect moods.map(mood => "{mood.name}") == @park.riders.map(rider => rider.mood())
   expect score.points(today) == @park.points()
   starred = @park.starred()
-  expect @game.forecast.will_stand.map(ticket => Int(ticket)).sorted() == starred
+  long_waiters = @game.forecast.waits.keys().filter(ticket => @game.forecast.has_long_wait(ticket))
+  expect long_waiters.map(ticket => Int(ticket)).sorted() == starred
   check_tallies(dashboard.tallies(today).text(), @park)
   drawing = pen_view.draw(@game)
   check_drawing(drawing.text(), @park, starred)
@@ -375,7 +376,7 @@ test "a stand of five minutes is starred, and one of four isn't" {
   schedule = Timetable { buses: [Bus { arrives: 4, passengers: 6 }], strollers: [comes] }
   var both = SideBySide.new(App.with_timetable(1, schedule))
   for _ in 0..20 { both.pass_minute() }
-  expect both.game.forecast.will_stand.has(6) == is_starred
+  expect both.game.forecast.has_long_wait(6) == is_starred
   for _ in 0..20 { both.pass_minute() }
   expect both.park.riders[6].stood == wait
 }

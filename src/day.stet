@@ -14,14 +14,23 @@ import ./visitor { Mood, Visitor }
 pub const seats = 6
 pub const minutes_between_trains = 16
 
+// A shorter wait than this isn't worth a switchback, which adds ten steps.
+const long_wait = 5
+
 // The moods of the riders on a train, from the front.
 pub type Train = List<Mood>
 
-pub data Outlook {
+// What's in store for those in line if the ropes stay as they are, nobody else comes and no other
+// mishap is announced.
+pub data Forecast {
   // How many more minutes each visitor will stand. Those who won't stand at all are left out.
   waits: Map<Ticket, Int>,
   // How many won't have boarded by closing time.
   shut_out: Size,
+}
+
+pub fn Forecast.has_long_wait(self, ticket: Ticket) -> Bool {
+  @waits.get(ticket) is some(wait) and wait >= long_wait
 }
 
 pub type Day {
@@ -98,9 +107,7 @@ pub fn Day.pass_minute(edit self) {
   @let_crew_work()
 }
 
-// Returns what's in store for those in line if the ropes stay as they are, nobody else comes and no
-// other mishap is announced.
-pub fn Day.look_ahead(self) -> Outlook {
+pub fn Day.forecast(self) -> Forecast {
   known = Timetable { mishaps: @timetable.announced(@minute) }
   var future = Day { ..self, timetable: known }, waits = Map<Ticket, Int>()
   while not future.line.visitors.is_empty() and not future.is_closed() {
@@ -110,7 +117,7 @@ pub fn Day.look_ahead(self) -> Outlook {
     }
   }
 
-  Outlook { waits, shut_out: future.line.visitors.size }
+  Forecast { waits, shut_out: future.line.visitors.size }
 }
 
 fn Day.board(edit self) {

@@ -60,10 +60,10 @@ test "at closing time the last train leaves, and nothing more happens" {
 test "the forecast says who will stand and for how long, and a switchback clears it" {
   var day = Day.new(one_bus(8))
   run_day_until(edit day, 12)
-  expect day.look_ahead().waits == Map.of_pairs([(Ticket(6), 10), (7, 10)])
+  expect day.forecast().waits == Map.of_pairs([(Ticket(6), 10), (7, 10)])
   run_day_until(edit day, 13)
   day.toggle(switchback(1))
-  expect day.look_ahead().waits.is_empty()
+  expect day.forecast().waits.is_empty()
 }
 
 test "a held train keeps its riders, goes on filling and leaves in place of the next" {
@@ -81,9 +81,9 @@ test "the forecast allows for a held train only once it's announced" {
   held = Mishap { kind: :held_train, starts: 48 }
   var day = Day.new(Timetable { buses: [Bus { arrives: 4, passengers: 13 }], mishaps: [held] })
   run_day_until(edit day, 17)
-  unwarned = day.look_ahead().waits[12]
+  unwarned = day.forecast().waits[12]
   run_day_until(edit day, 18)
-  expect day.look_ahead().waits[12] == unwarned + 16
+  expect day.forecast().waits[12] == unwarned + 16
 }
 
 test "the forecast of who's shut out allows for a held train only once it's announced" {
@@ -91,9 +91,9 @@ test "the forecast of who's shut out allows for a held train only once it's anno
   var day = Day.new(Timetable { buses: [Bus { arrives: 535, passengers: 24 }], mishaps: [held] })
   for number in 0..2 { day.toggle(switchback(number)) }
   run_day_until(edit day, 561)
-  expect day.look_ahead().shut_out == 6
+  expect day.forecast().shut_out == 6
   run_day_until(edit day, 562)
-  expect day.look_ahead().shut_out == 12
+  expect day.forecast().shut_out == 12
   run_day_until(edit day, closing_time)
   expect day.line.visitors.size == 12
 }

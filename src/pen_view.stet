@@ -121,7 +121,7 @@ fn draw_visitor(edit frame: Frame, game: App, who: Visitor) {
   style = if blocked_a_change {
     Style { color: :red, bold: true, reverse: true }
   } else {
-    Style { ..mood_style(who.mood()), reverse: game.forecast.will_stand.has(who.ticket) }
+    Style { ..mood_style(who.mood()), reverse: game.forecast.has_long_wait(who.ticket) }
   }
 
   put_in_square(edit frame, who.square, "{face(who.mood())}{symbol(game.mark(who))}", style)

@@ -71,7 +71,7 @@ fn check_putting_back(before: Day, opening: Set<Rope>) {
   if before.line.pen.closed is none {
     toggle_all(edit by_hand, missing)
     expect today.put_ropes_back() succeeds
-    expect today == by_hand and today.look_ahead() == by_hand.look_ahead()
+    expect today == by_hand and today.forecast() == by_hand.forecast()
   } else {
     expect toggle_all(edit by_hand, missing) fails _
     expect today.put_ropes_back() fails _

@@ -30,7 +30,7 @@ fn wants_switchback(today: Day, number: Int) -> Bool {
   nearby = today.line.visitors.filter(each => each.square.column / 2 == number)
   if nearby.any(each => each.square.row > 0) { return true }
   next = nearby.first_where(each => each.square.column % 2 == 0) else return false
-  today.look_ahead().waits.get(next.ticket) is some(wait) and wait >= 5
+  today.forecast().waits.get(next.ticket) is some(wait) and wait >= 5
 }
 
 test "riders score by their mood, and spills cost points" {
