@@ -1,5 +1,5 @@
 // Which advice is due. Its words and colors are in dashboard.stet.
-import ./app { App, Notice }
+import ./app { App, Reason }
 import ./day { Day, allows, seats }
 import ./line { distance }
 import ./pen { Rope, Square, entrance, switchbacks }
@@ -7,7 +7,7 @@ import ./turn { steps_left }
 
 // These are in order, with the most pressing first.
 pub type Advice =
-  | notice(Notice)
+  | notice(Reason)
   | jammed
   | walked_back
   | crew_waiting
@@ -31,7 +31,7 @@ pub fn most_pressing(game: App) -> Advice {
   claim if result is :all_well { game.forecast.shut_out == 0 }
 
   today = game.today
-  if game.notice is some(notice) { return :notice(notice) }
+  if game.notice is some(notice) { return :notice(notice.reason) }
   if today.line.is_jammed() { return :jammed }
   if today.minute < game.walk_back_ends { return :walked_back }
   if today.is_crew_waiting() { return :crew_waiting }

@@ -24,7 +24,11 @@ pub type Mode = opening | running | paused | instructions
 // The two pages of the instructions.
 pub type Page = basics | levels
 
-pub type Notice = fence | refused(Refusal)
+// Why a key didn't change a rope.
+pub type Reason = fence | refused(Refusal)
+
+// `age` is how long the clock has run since the notice came up.
+pub data Notice { reason: Reason, age: Duration = 0s }
 
 // What's shown beside a visitor's face.
 pub type Mark = standing | will_stand | overtaken | plain
@@ -42,8 +46,6 @@ pub type App {
   // Frames since the day began.
   pub readonly frame: Size = 0,
   pub readonly notice: Notice? = none,
-  // How long the clock has run since the notice came up.
-  pub readonly notice_age: Duration = 0s,
   // The minute at which the advice stops blaming a spill on the line walking back.
   pub readonly walk_back_ends: Size = 0,
   // It's kept here because every frame draws from it.
@@ -52,7 +54,7 @@ pub type App {
   // The forecast is never out of date.
   claim @forecast == @today.forecast()
   // Only the ropes and the clock change the day.
-  claim every method except [toggle_rope, put_ropes_back, pass_frame] {
+  claim every method except [toggle_rope, put_ropes_back, change_ropes, pass_frame] {
     identical(@today, old @today)
   }
   claim every method except [pass_frame] {
@@ -90,21 +92,27 @@ pub fn App.toggle_rope(edit self, direction: Direction) {
     some(reached) => {
       wanted = (old @today.line.pen).toggled(reached)
       is_rehooked(old @today, @today, wanted)
-        and if allows(old @today, wanted) { @notice is none } else { @notice is some(:refused(_)) }
+        and if allows(old @today, wanted) {
+          @notice is none
+        } else {
+          @notice?.reason is some(:refused(_))
+        }
     }
-    none => identical(@today, old @today) and @notice is some(:fence)
+    none => identical(@today, old @today) and @notice?.reason is some(:fence)
   }
 
-  rope = @attendant.rope(direction) else return @show(:fence)
-  @today.toggle(rope) catch refusal { return @show(:refused(refusal)) }
-  @notice = none
-  @forecast = @today.forecast()
+  rope = @attendant.rope(direction) else return @raise_notice(:fence)
+  @change_ropes((edit today) => today.toggle(rope))
 }
 
 pub fn App.put_ropes_back(edit self) {
   spec wanted = (old @today.line.pen).with_opening_ropes()
   claim is_rehooked(old @today, @today, wanted)
-  claim if allows(old @today, wanted) { @notice is none } else { @notice is some(:refused(_)) }
+  claim if allows(old @today, wanted) {
+    @notice is none
+  } else {
+    @notice?.reason is some(:refused(_))
+  }
 
   // Only ropes move, whether or not it's refused.
   claim @attendant == old @attendant and @today.line.visitors == old @today.line.visitors
@@ -114,7 +122,12 @@ pub fn App.put_ropes_back(edit self) {
   // Only a closed square can stand in the way.
   claim if @today.line.pen.closed is none { @today.line.pen.ropes == Pen.at_opening().ropes }
 
-  @today.put_ropes_back() catch refusal { return @show(:refused(refusal)) }
+  @change_ropes((edit today) => today.put_ropes_back())
+}
+
+// A change that's refused raises a notice. One that's allowed clears any, and renews the forecast.
+fn App.change_ropes(edit self, change: fn(edit Day) fails Refusal) {
+  change(edit @today) catch refusal { return @raise_notice(:refused(refusal)) }
   @notice = none
   @forecast = @today.forecast()
 }
@@ -158,11 +171,14 @@ pub fn App.pass_frame(edit self) {
   }
 }
 
+fn App.raise_notice(edit self, take reason: Reason) { @notice = Notice { reason } }
+
 // A notice is there to be read, so it's timed in the player's seconds and not in the park's
 // minutes.
 pub fn App.age_notice(edit self, time: Duration) {
-  @notice_age += time
-  if @notice_age >= notice_time { @notice = none }
+  edit notice = @notice else return
+  notice.age += time
+  if notice.age >= notice_time { @notice = none }
 }
 
 pub fn App.mark(self, who: Visitor) -> Mark {
@@ -174,9 +190,4 @@ table mark_for(is_standing: Bool, will_stand: Bool, was_overtaken: Bool) -> Mark
   _    | true | _    => :will_stand
   _    | _    | true => :overtaken
   _    | _    | _    => :plain
-}
-
-fn App.show(edit self, take notice: Notice) {
-  @notice = notice
-  @notice_age = 0s
 }

@@ -240,7 +240,7 @@ fn SideBySide.toggle_rope(edit self, at: Post, direction: Direction) {
   @game.toggle_rope(direction)
   @sealed_in = []
   match at.rope(direction) {
-    none => expect @game.notice is some(:fence)
+    none => expect @game.notice?.reason is some(:fence)
     some(rope) => {
       refused = @park.toggle(rope)
       @check_notice(refused)
@@ -265,10 +265,10 @@ fn SideBySide.check_notice(edit self, refused: List<Guest>?) {
   @sealed_in = []
   match refused {
     none => expect @game.notice is none
-    some([]) => expect @game.notice is some(:refused(:entrance))
+    some([]) => expect @game.notice?.reason is some(:refused(:entrance))
     some(sealed_in) => {
       @sealed_in = sealed_in.map(guest => guest.number)
-      expect @game.notice is some(:refused(:visitors(tickets)))
+      expect @game.notice?.reason is some(:refused(:visitors(tickets)))
         and tickets.map(ticket => Int(ticket)).sorted() == @sealed_in
     }
   }

@@ -29,6 +29,6 @@ pub fn run_day_until(edit today: Day, minute: Int) {
 pub fn run_game_until(edit game: App, minute: Int) {
   while game.today.minute < minute {
     game.pass_frame()
-    if game.notice is not none { game.age_notice(slow_frame) }
+    game.age_notice(slow_frame)
   }
 }

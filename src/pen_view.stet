@@ -117,7 +117,8 @@ table symbol(mark: Mark) -> Str {
 }
 
 fn draw_visitor(edit frame: Frame, game: App, who: Visitor) {
-  blocked_a_change = game.notice is some(:refused(:visitors(tickets))) and tickets.has(who.ticket)
+  blocked_a_change =
+    game.notice?.reason is some(:refused(:visitors(tickets))) and tickets.has(who.ticket)
   style = if blocked_a_change {
     Style { color: :red, bold: true, reverse: true }
   } else {

@@ -46,7 +46,6 @@ pub fn show(edit game: App) {
       and game.attendant == old game.attendant
       and game.frame == old game.frame
       and game.notice == old game.notice
-      and game.notice_age == old game.notice_age
       and game.walk_back_ends == old game.walk_back_ends
       and game.is_fast == old game.is_fast
   }
