@@ -36,12 +36,13 @@ spec fn have_room(visitors: [Visitor]) -> Bool {
 pub fn Line.new() -> Line { Line { pen: Pen.at_opening(), visitors: [] } }
 
 // Hooks or unhooks a rope. Fails, and changes nothing, if that would seal anyone in.
-pub fn Line.toggle(edit self, rope: Rope) { @rehook(@pen.toggled(rope)) }
+pub fn Line.toggle(edit self, rope: Rope) { @change_pen(@pen.toggled(rope)) }
 
 // Moves all the ropes together, or fails in the same way and moves none.
-pub fn Line.put_ropes_back(edit self) { @rehook(@pen.with_opening_ropes()) }
+pub fn Line.put_ropes_back(edit self) { @change_pen(@pen.with_opening_ropes()) }
 
-fn Line.rehook(edit self, take changed: Pen) {
+// Rope changes and closings both come through here, so that neither can seal anyone in.
+fn Line.change_pen(edit self, take changed: Pen) {
   spec wanted = old changed
   claim succeeds
     == (wanted.has_way_from(entrance)
@@ -69,10 +70,7 @@ pub fn Line.close(edit self, square: Square) -> Bool {
   claim @visitors == old @visitors
 
   if is_taken(@visitors, square) { return false }
-  changed = @pen.with_closed(square)
-  if not changed.has_way_from(entrance) { return false }
-  if not @visitors.all(visitor => changed.has_way_from(visitor.square)) { return false }
-  @pen = changed
+  @change_pen(@pen.with_closed(square)) catch _ { return false }
   true
 }
 
