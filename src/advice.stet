@@ -1,8 +1,9 @@
 // Which advice is due. Its words and colors are in dashboard.stet.
 import ./app { App, Reason }
-import ./day { Day, allows, seats }
+import ./day { Day, allows }
 import ./line { distance }
 import ./pen { Rope, Square, entrance, switchbacks }
+import ./train { seats }
 import ./turn { steps_left }
 
 // These are in order, with the most pressing first.

@@ -6,19 +6,12 @@ import ./boarding { Boarding, Ticket }
 import ./line { Line, holders, all_resent }
 import ./pen { Pen, Rope, Square, entrance, gate }
 import ./timetable { Timetable, closing_time }
+import ./train { Train, minutes_between_trains, seats }
 import ./turn { had_a_turn }
 import ./visitor { Mood, Visitor }
 
-// A switchback adds ten steps, so one that's hooked behind a trainload of six holds the rest back
-// by exactly one train. Keep that in mind when changing these or the size of the pen.
-pub const seats = 6
-pub const minutes_between_trains = 16
-
 // A shorter wait than this isn't worth a switchback, which adds ten steps.
 const long_wait = 5
-
-// The moods of the riders on a train, from the front.
-pub type Train = List<Mood>
 
 // What's in store for those in line if the ropes stay as they are, nobody else comes and no other
 // mishap is announced.

@@ -1,12 +1,13 @@
 // What goes wrong at each level, and when the player is told.
 import ./level { Level }
 import ./pen { Column, Square }
+import ./train { minutes_between_trains }
 
 pub const warning_minutes = 30
 const cleanup_minutes = 60
 
 // A held train leaves in place of the next one.
-pub const hold_minutes = 16
+pub const hold_minutes = minutes_between_trains
 
 pub type Kind = cleanup(Square) | held_train
 

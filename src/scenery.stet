@@ -1,8 +1,9 @@
 // Draws what's around the pen: the coaster, the bus stop and the midway.
 import extra/tui { Frame, Style }
 import ./app { App, frames_per_minute }
-import ./day { Day, Train, minutes_between_trains, seats }
+import ./day { Day }
 import ./pen_view { face, mishap_style, mood_style }
+import ./train { Train, minutes_between_trains, seats }
 
 // The height of the track in each column. Trains leave the station to the left.
 const track = "00001122333322110000112222110000011223333332222111100000000000000000000000000000"

@@ -1,5 +1,6 @@
 // What a day adds up to.
-import ./day { Day, seats }
+import ./day { Day }
+import ./train { seats }
 import ./visitor { Mood }
 
 pub const points_per_spill = -2
