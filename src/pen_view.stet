@@ -2,7 +2,7 @@
 import extra/tui { Frame, Style }
 import ./app { App, Mark }
 import ./day { Day }
-import ./pen { Direction, Pen, Square, columns, entrance, gate, rows }
+import ./pen { Direction, Pen, Rope, Square, columns, entrance, gate, rows, switchbacks }
 import ./post { Post }
 import ./visitor { Mood, Visitor }
 
@@ -57,20 +57,9 @@ fn draw_fence(edit frame: Frame) {
 }
 
 fn draw_ropes(edit frame: Frame, layout: Pen) {
-  // The places where one rope puts a switchback to use.
-  for column in 1..columns by 2 { frame.put(column * square_width, 1, "┊", faint) }
-
+  for place in switchbacks { put_on_rope(edit frame, place, "┊", faint) }
   for rope in layout.ropes {
-    match rope {
-      :right_of(square) => {
-        (x, y) = corner(square)
-        frame.put(x + square_width, y + 1, "┃", rope_style)
-      }
-      :below(square) => {
-        (x, y) = corner(square)
-        frame.put(x + 1, y + square_height, "━━━", rope_style)
-      }
-    }
+    put_on_rope(edit frame, rope, if rope is :right_of(_) { "┃" } else { "━━━" }, rope_style)
   }
 
   for column in 1..columns {
@@ -135,6 +124,19 @@ fn corner(square: Square) -> (Int, Int) {
 fn put_in_square(edit frame: Frame, square: Square, text: Str, style: Style) {
   (x, y) = corner(square)
   frame.put(x + 1, y + 1, text, style)
+}
+
+fn put_on_rope(edit frame: Frame, rope: Rope, text: Str, style: Style) {
+  match rope {
+    :right_of(square) => {
+      (x, y) = corner(square)
+      frame.put(x + square_width, y + 1, text, style)
+    }
+    :below(square) => {
+      (x, y) = corner(square)
+      frame.put(x + 1, y + square_height, text, style)
+    }
+  }
 }
 
 fn put_at_post(edit frame: Frame, at: Post, text: Str, style: Style) {
