@@ -6,6 +6,7 @@ import ./day { Day }
 import ./mishap { Mishap }
 import ./pen { Pen, entrance }
 import ./score
+import ./styles { bold, faint }
 import ./timetable { closing_time }
 
 const opening_hour = 10
@@ -25,7 +26,7 @@ pub fn header(game: App) -> Text {
 
 pub fn tallies(today: Day) -> Frame {
   var frame = Frame.new((tally_width, 12))
-  put_tally(edit frame, 0, "Score", score.points(today), Style { bold: true })
+  put_tally(edit frame, 0, "Score", score.points(today), bold)
   put_tally(edit frame, 2, "Riders", today.boarding.order.size, Style { color: :green })
   put_tally(edit frame, 3, "Spills", today.spills, warning_if_any(today.spills))
   grievances = today.boarding.grievances
@@ -37,7 +38,7 @@ pub fn tallies(today: Day) -> Frame {
     put_tally(edit frame, 10, "Next bus of", bus.passengers, Style { color: :yellow })
     frame.put(0, 11, "in {bus.arrives - today.minute} min", Style { color: :yellow })
   } else {
-    frame.put(0, 10, "No more buses", Style { dim: true })
+    frame.put(0, 10, "No more buses", faint)
   }
 
   frame
@@ -104,7 +105,7 @@ fn style_for(due: Advice) -> Style {
     :jammed | :walked_back | :crew_waiting => Style { color: :red }
     :hook | :no_switchback_left | :overtaken | :standing => Style { color: :yellow }
     :unhook | :unhook_except_by_mark | :shut_out(_) => Style { color: :yellow }
-    :all_well => Style { dim: true }
+    :all_well => faint
   }
 }
 

@@ -4,17 +4,18 @@ import ./app { App, Mark }
 import ./day { Day }
 import ./pen { Direction, Pen, Rope, Square, columns, entrance, gate, rows, switchbacks }
 import ./post { Post }
+import ./styles { bold, faint, mishap_style }
 import ./visitor { Mood, Visitor }
 
 // A square and one of its ropes take this many cells.
 const square_width = 4
 const square_height = 2
 
-pub const width = columns * square_width + 1
-pub const height = rows * square_height + 1
+const width = columns * square_width + 1
+const height = rows * square_height + 1
 
-const faint = Style { dim: true }
 const rope_style = Style { color: :red }
+const attendant_style = Style { color: :cyan, bold: true, reverse: true }
 
 pub table face(mood: Mood) -> Str {
   :happy    => ":)"
@@ -30,8 +31,6 @@ pub table mood_style(mood: Mood) -> Style {
   :fuming   => Style { color: :red, bold: true }
 }
 
-pub const attendant_style = Style { color: :cyan, bold: true, reverse: true }
-pub const mishap_style = Style { color: :yellow, bold: true }
 pub const cleanup_mark = "▼▼▼"
 pub const closed_mark = "▒▒▒"
 
@@ -52,7 +51,7 @@ fn draw_fence(edit frame: Frame) {
   frame.put(0, 0, "╭{rail}╮", Style {})
   for row in 1..height - 1 { frame.put(0, row, "│{" ".repeat(width - 2)}│", Style {}) }
   frame.put(0, height - 1, "╰{rail}╯", Style {})
-  frame.put(0, entrance.row * square_height + 1, "»", Style { bold: true })
+  frame.put(0, entrance.row * square_height + 1, "»", bold)
   frame.put(gate.column * square_width, 0, "╯ ↑ │", Style {})
 }
 

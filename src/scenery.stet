@@ -2,7 +2,8 @@
 import extra/tui { Frame, Style }
 import ./app { App, frames_per_minute }
 import ./day { Day }
-import ./pen_view { face, mishap_style, mood_style }
+import ./pen_view { face, mood_style }
+import ./styles { faint, mishap_style }
 import ./train { Train, minutes_between_trains, seats }
 
 // The height of the track in each column. Trains leave the station to the left.
@@ -16,8 +17,6 @@ const midway_rows = 7
 
 // A bus is in sight for this many minutes before it opens its door.
 const approach_minutes = 10
-
-const faint = Style { dim: true }
 
 pub fn coaster(game: App) -> Frame {
   var frame = Frame.new((track.size, coaster_height))

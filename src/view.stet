@@ -8,6 +8,7 @@ import ./pen { Direction }
 import ./pen_view
 import ./report
 import ./scenery
+import ./styles { bold, faint, mishap_style }
 
 const frame_time = 90ms
 const fast_frame_time = 25ms
@@ -15,8 +16,6 @@ const notice_tick = 90ms
 const screen_width = 80
 const screen_height = 24
 const quit_question = "Quit in the middle of the day?   y quit   n carry on"
-const bold = Style { bold: true }
-const faint = Style { dim: true }
 
 table run_key(direction: Direction) -> Key {
   :up    => :up
@@ -206,7 +205,7 @@ fn scene(game: App) -> Frame {
   frame.put_frame(14, 6, pen_view.draw(game))
   frame.put(64, 6, "Level {game.level}", Style { color: :cyan })
   frame.put_frame(64, 7, dashboard.tallies(game.today))
-  frame.put(1, 19, dashboard.announcement(game.today), pen_view.mishap_style)
+  frame.put(1, 19, dashboard.announcement(game.today), mishap_style)
   (advice, style) = dashboard.line_of_advice(game)
   frame.put(1, 20, advice, style)
   (keys, keys_style) = line_of_keys(game)
