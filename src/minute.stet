@@ -62,11 +62,11 @@ spec fn walked(was: Day, moved: [Visitor]) -> Bool {
 // moved, and otherwise are on that square, with nothing to complain of.
 spec fn arrived(was: Day, now: Day) -> Bool {
   is_due = was.timetable.has_arrival(was.minute)
-  is_jammed = any each in stayers(was, now) { each.square == entrance }
+  is_entrance_taken = any each in stayers(was, now) { each.square == entrance }
   now.arrivals == was.arrivals + Int(is_due)
-    and now.spills == was.spills + Int(is_due and is_jammed)
+    and now.spills == was.spills + Int(is_due and is_entrance_taken)
     and now.line.visitors.has(Visitor { ticket: was.arrivals, square: entrance })
-      == (is_due and not is_jammed)
+      == (is_due and not is_entrance_taken)
 }
 
 // A square is closed only during its cleanup. It closes as soon as it can, once all else in the
