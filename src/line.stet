@@ -36,13 +36,12 @@ spec fn have_room(visitors: [Visitor]) -> Bool {
 pub fn Line.new() -> Line { Line { pen: Pen.at_opening(), visitors: [] } }
 
 // Hooks or unhooks a rope. Fails, and changes nothing, if that would seal anyone in.
-pub fn Line.toggle(edit self, rope: Rope) { @change_pen(@pen.toggled(rope)) }
+pub fn Line.toggle(edit self, rope: Rope) { @rehook(@pen.toggled(rope)) }
 
 // Moves all the ropes together, or fails in the same way and moves none.
-pub fn Line.put_ropes_back(edit self) { @change_pen(@pen.with_opening_ropes()) }
+pub fn Line.put_ropes_back(edit self) { @rehook(@pen.with_opening_ropes()) }
 
-// Rope changes and closings both come through here, so that neither can seal anyone in.
-fn Line.change_pen(edit self, take changed: Pen) {
+fn Line.rehook(edit self, take changed: Pen) {
   spec wanted = old changed
   claim succeeds
     == (wanted.has_way_from(entrance)
@@ -50,12 +49,12 @@ fn Line.change_pen(edit self, take changed: Pen) {
   claim identical(@pen, if succeeds { wanted } else { old @pen })
   claim @visitors == old @visitors
 
-  sealed_in = @visitors.filter(visitor => not changed.has_way_from(visitor.square))
-  if not sealed_in.is_empty() {
+  if not @has_ways_in(changed) {
+    sealed_in = @visitors.filter(visitor => not changed.has_way_from(visitor.square))
+    if sealed_in.is_empty() { fail Refusal.entrance }
     fail Refusal.visitors(sealed_in.map(visitor => visitor.ticket))
   }
 
-  if not changed.has_way_from(entrance) { fail Refusal.entrance }
   @pen = changed
 }
 
@@ -70,8 +69,19 @@ pub fn Line.close(edit self, square: Square) -> Bool {
   claim @visitors == old @visitors
 
   if is_taken(@visitors, square) { return false }
-  @change_pen(@pen.with_closed(square)) catch _ { return false }
+  changed = @pen.with_closed(square)
+  if not @has_ways_in(changed) { return false }
+  @pen = changed
   true
+}
+
+// In this pen, nobody would be sealed in, and nor would a newcomer.
+fn Line.has_ways_in(self, changed: Pen) -> Bool {
+  claim result
+    == (changed.has_way_from(entrance)
+      and every each in @visitors { changed.has_way_from(each.square) })
+
+  changed.has_way_from(entrance) and @visitors.all(visitor => changed.has_way_from(visitor.square))
 }
 
 pub fn Line.reopen(edit self) {
