@@ -63,6 +63,30 @@ test "the line of keys names o, and can be read whole at both speeds" {
   }
 }
 
+test "the example in README.md runs as shown, whenever w is pressed before 10:30" {
+  var player = Player.at_minute(each(0, 1, 15, 29))
+  player.press("w")
+  player.skip_to(50)
+  expect player.screen().lines()[6..=20].join("\n") == """
+                  ╭───────────────────────────────────────────╯ ↑ │ Level 1
+        bus stop  » ↓ ┃:)* :)*┊:)  :) ┊:)  :) ┊:)  :) ┊ →   → ┊   │ Score         6
+                  │   @   •   •   •   •   •   •   •   •   •   •   │
+                  │ ↓ ┃:)*┃   ┃   ┃   ┃   ┃   ┃   ┃   ┃   ┃   ┃   │ Riders        2
+                  │   •   •   •   •   •   •   •   •   •   •   •   │ Spills        0
+                  │ ↓ ┃:)*┃   ┃   ┃   ┃   ┃   ┃   ┃   ┃   ┃   ┃   │ Grievances    0
+                  │   •   •   •   •   •   •   •   •   •   •   •   │ Empty seats  16
+                  │ ↓ ┃:)*┃   ┃   ┃   ┃   ┃   ┃   ┃   ┃   ┃   ┃   │
+                  │   •   •   •   •   •   •   •   •   •   •   •   │ In line      14
+                  │ ↓ ┃:)*┃   ┃   ┃   ┃   ┃   ┃   ┃   ┃   ┃   ┃   │ Walk         21
+                  │   •   •   •   •   •   •   •   •   •   •   •   │
+                  │:)* :)*┃       ┃       ┃       ┃       ┃       │ Next bus of  38
+     ╌╌ midway ╌╌ ╰───────────────────────────────────────────────╯ in 28 min
+
+     Those marked * will have to stand. Hook a rope in front of the first of them.
+    """
+  player.expect_report(["Score 322 of 567", "★★☆☆☆"])
+}
+
 test "in a large window, the game is in the middle" {
   var player = Player.with_bus(0)
   player.session.resize((100, 30))
